@@ -1,0 +1,19 @@
+# Notes
+
+## Open questions about the spec
+- **May a published version be edited?** The spec doesn't say. Here it can't be, and a planner copies it to a new draft.
+- **Can a train conflict with itself?** The spec asks for "every pair of calls", so two calls of one train on one platform are reported like any other pair.
+- **Must "another call" be on the same platform for an edit to discard a report?** The spec doesn't say so, and here a call on any of the station's platforms counts. That discards some reports that wouldn't have changed.
+- **May a clearance window be 0?** No distance is less than 0, so two trains on one platform at once would go unreported. Here a window is at least 1 second.
+
+## Rules that must always hold
+1. A station's report has every pair of calls that use one platform closer together than its clearance window, and no other pair.
+2. Midnight makes no difference: a departure at 23:58 and an arrival at 00:01 are three minutes apart.
+3. Each pair is in a report once, in order of train number.
+4. The report that I read or download is the one that would be computed afresh, whoever has just edited a train or changed a window.
+5. An edit changes a train and all of its calls together, or not at all, and changes no other train or version.
+6. A published version's trains never change.
+
+## Other rules
+- A call holds its platform from its arrival to its departure, both included. If the departure is the earlier time of day, the train stands over midnight.
+- The distance between two calls is the shortest time, either way round the clock, between a second that one holds and a second that the other does. It's 0 if they overlap.
