@@ -1,4 +1,5 @@
 // What a timetable is made of, as plain values.
+import ./clock { Stay, Time }
 
 // Only capitals are allowed, so that one place can't go by two spellings.
 fn is_code(text: Str) -> Bool {
@@ -9,3 +10,29 @@ pub type StationCode = Text where is_code(it), "must be 1 to 16 capital letters 
 
 // A clearance window, in seconds. One of 0 would hide two trains that are on a platform at once.
 pub type Window = Int where 1 <= it <= 86_400
+
+// 01 is refused, since it would be taken for another platform than 1.
+fn is_platform(text: Str) -> Bool {
+  is_code(text) and not (text.size > 1 and text[0] == '0' and text[1].is_digit())
+}
+
+pub type Platform = Text
+  where is_platform(it), "must be 1 to 16 capital letters or digits, with no leading zero"
+
+pub type TrainNumber = Int where 0 <= it <= 999_999_999
+
+// A call as its station sees it. `position` is its place among its train's calls, from 1.
+pub data StationCall {
+  train: TrainNumber,
+  position: Int,
+  platform: Platform,
+  arrival: Time,
+  departure: Time,
+}
+
+pub fn StationCall.stay(self) -> Stay { Stay { arrival: @arrival, departure: @departure } }
+
+// Calls are ordered by train number, and then by their place in the train.
+pub fn StationCall.is_before(self, other: StationCall) -> Bool {
+  @train < other.train or (@train == other.train and @position < other.position)
+}
