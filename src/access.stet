@@ -6,6 +6,7 @@ import keys
 import sql { Row }
 import server/auth
 import server/http { Staff }
+import server/row_ids
 import server/tables
 
 // ## Callers
@@ -58,4 +59,15 @@ Stations is tables.Shared {
   fixed = ["code"]
 }
 
+pub fn stations() -> sql.Rows<Stations> { Stations.rows().read_only() }
 pub fn writable_stations() -> sql.Writable<Stations, sql.Everyone> { Stations.rows() }
+
+pub type Versions {}
+Versions is tables.Shared { name = "timetable_version" }
+
+pub Versions is row_ids.Table {
+  Key = Int
+  fn column() -> row_ids.Column { Versions.whole().ids_in("id") }
+}
+
+pub fn writable_versions() -> sql.Writable<Versions, sql.Everyone> { Versions.rows() }

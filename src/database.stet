@@ -32,5 +32,14 @@ pub Migrations is db.Schema {
           clearance_seconds integer not null check (clearance_seconds between 1 and 86400))
         """,
     ),
+    db.step(
+      "create_timetable_version",
+      """
+        create table timetable_version (
+          id bigserial primary key,
+          name text not null,
+          status text not null check (status in ('draft', 'published')))
+        """,
+    ),
   ]
 }

@@ -12,10 +12,12 @@ import ./access { Role }
 import ./accounts
 import ./database
 import ./stations
+import ./versions
 
 fn add_routes(edit router: http.Router<Text>) {
   accounts.add_routes(edit router)
   stations.add_routes(edit router)
+  versions.add_routes(edit router)
   router.health("/healthz", () => true)
 }
 

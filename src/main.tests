@@ -50,6 +50,27 @@ test "a station keeps the last valid window that it was given" {
     for window in [1, 86_400, 240] { expect put_station(ann, "YRK", window).status() == 204 }
     for window in [-1, 0, 86_401] { expect put_station(ann, "YRK", window).status() == 400 }
     expect put_station(ann, "yrk", 60).status() == 404
-    expect test_db.rows("select code, clearance_seconds from station") == [["YRK", "240"]]
+    expect ann.get("/stations").json_at("items") == `[{"code":"YRK","clearance_seconds":240}]`
+  })
+}
+
+// ## Versions
+
+fn add_version(client: TestClient, name: Str) -> Int {
+  client.post("/versions", json.object().text("name", name).finish()).int_at("id")
+}
+
+test "a version is a draft until it's published, and every planner sees it" {
+  with_server(() => {
+    (ann, bo) = (add_planner("ann"), add_planner("bo"))
+    (may, june) = (add_version(ann, "May"), add_version(ann, "June"))
+    expect bo.post("/versions/{may}/publish", "").text_at("status") == "published"
+    expect bo.get("/versions/{may}").text_at("status") == "published"
+    expect bo.get("/versions/{june}").text_at("status") == "draft"
+    expect bo.get("/versions").text_at("items.1.name") == "June"
+
+    expect bo.get("/versions/99").status() == 404
+    expect bo.post("/versions/99/publish", "").status() == 404
+    expect bo.post("/versions", `{"name":""}`).status() == 400
   })
 }

@@ -1,13 +1,22 @@
 // Stations and their clearance windows, which all versions share.
 import json { Json }
-import server/db { Tx }
+import sql { Row }
+import server/db { Page, Tx }
 import server/http { SignedIn }
+import server/owned
 import server/verbs { Verbs }
 import ./access
 import ./timetable { StationCode, Window }
 
 pub fn add_routes(edit router: http.Router<Text>) {
   router.change("PUT /stations/:code", put_station)
+  router.read("GET /stations", list_stations)
+}
+
+data Station is Json, Row { code: StationCode, clearance_seconds: Window }
+
+fn list_stations(_: SignedIn<Text>, paging: owned.Wanted<1000>) -> Page<Station> {
+  db.page<Station>(access.stations(), "code", paging.page())
 }
 
 data Clearance is Json { clearance_seconds: Window }

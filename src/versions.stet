@@ -1,0 +1,52 @@
+// Timetable versions. Each begins as a draft, and may then be published.
+import error
+import json { Json }
+import sql { Row }
+import server/db { Page, Tx }
+import server/http { Created, SignedIn }
+import server/owned
+import server/row
+import server/row_ids { Id }
+import server/verbs { Verbs }
+import ./access { Versions }
+
+pub fn add_routes(edit router: http.Router<Text>) {
+  router.change("POST /versions", add_version)
+  router.read("GET /versions", list_versions)
+  router.read("GET /versions/:id", show_version)
+  router.change("POST /versions/:id/publish", publish)
+}
+
+type Status = draft | published
+Status is Json, Row
+
+data Version is Json, Row { id: Id<Versions>, name: Text, status: Status }
+
+type Name = Text where 1 <= it.char_count() <= 200
+data NewVersion is Json { name: Name }
+
+fn add_version(_: SignedIn<Text>, edit tx: Tx, new: NewVersion) -> Created<Version> {
+  Created(
+    row.required(
+      tx.execute_one<Version>(
+        "insert into {access.writable_versions()} (name, status) values ({new.name}, 'draft') returning *"
+      )
+    )
+  )
+}
+
+fn list_versions(_: SignedIn<Text>, paging: owned.Wanted<100>) -> Page<Version> {
+  db.page<Version>(access.writable_versions(), "id", paging.page())
+}
+
+fn show_version(_: SignedIn<Text>, id: Int) -> Version {
+  error.found(db.find<Version>(access.writable_versions(), id))
+}
+
+fn publish(_: SignedIn<Text>, edit tx: Tx, id: Int) -> Version {
+  error.found(
+    tx.execute_one<Version>(
+      "update {access.writable_versions()} set status = 'published' where id = {id} returning *"
+    )
+  )
+}
