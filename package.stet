@@ -9,4 +9,4 @@ limits src/main.stet
   only src/access may use server/tables
   only src/stations may use src/access.writable_stations
   only src/versions may use src/access.writable_versions
-  nobody may use db.unchecked
+  only src/train_edits may use db.unchecked, server/db_group.update

@@ -71,3 +71,25 @@ pub Versions is row_ids.Table {
 }
 
 pub fn writable_versions() -> sql.Writable<Versions, sql.Everyone> { Versions.rows() }
+
+pub type Trains {}
+
+Trains is tables.Shared {
+  name = "train"
+  fixed = ["version_id", "number"]
+}
+
+pub type Calls {}
+
+Calls is tables.Shared {
+  name = "train_call"
+  fixed = ["version_id", "train"]
+}
+
+pub fn trains_in(version_id: Int) -> sql.Rows<Trains> {
+  Trains.rows().where("version_id = {version_id}").read_only()
+}
+
+pub fn calls_in(version_id: Int) -> sql.Rows<Calls> {
+  Calls.rows().where("version_id = {version_id}").read_only()
+}

@@ -1,5 +1,6 @@
 // The tables. `stet test` checks every statement in the program against them.
 import server/db
+import server/db_group
 import server/idempotency_sql
 
 pub type Migrations {}
@@ -39,6 +40,29 @@ pub Migrations is db.Schema {
           id bigserial primary key,
           name text not null,
           status text not null check (status in ('draft', 'published')))
+        """,
+    ),
+    db_group.create_table,
+
+    // The key to station waits for the commit, so that an edit can first say what's wrong.
+    db.step(
+      "create_train",
+      """
+        create table train (
+          version_id bigint not null references timetable_version,
+          number integer not null,
+          primary key (version_id, number));
+        create table train_call (
+          version_id bigint not null,
+          train integer not null,
+          position integer not null,
+          station text not null references station deferrable initially deferred,
+          platform text not null,
+          arrival time(0) not null,
+          departure time(0) not null,
+          primary key (version_id, train, position),
+          foreign key (version_id, train) references train);
+        create index train_call_by_station on train_call (version_id, station, train, position)
         """,
     ),
   ]

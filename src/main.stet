@@ -12,12 +12,14 @@ import ./access { Role }
 import ./accounts
 import ./database
 import ./stations
+import ./trains
 import ./versions
 
 fn add_routes(edit router: http.Router<Text>) {
   accounts.add_routes(edit router)
   stations.add_routes(edit router)
   versions.add_routes(edit router)
+  trains.add_routes(edit router)
   router.health("/healthz", () => true)
 }
 
@@ -36,9 +38,9 @@ fn main() {
   // Check the settings first, since a migration can't be undone.
   http_config.validate(host)
 
-  // Transactions behave as if they ran one at a time, across all copies of the server. So what a
-  // handler has checked is still true when it commits.
-  var opened = db.open_from_settings(db.all_serializable())
+  // Planners edit the same busy stations at once, where serializable transactions would keep being
+  // run again. So edits take turns by locks instead, in train_edits.stet.
+  var opened = db.open_from_settings(db.all_read_committed())
   opened.migrate<database.Migrations>()
 
   // Up to four cores serve requests. They share what's created above, and the database's

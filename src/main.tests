@@ -1,8 +1,9 @@
 // These tests run the real server beside an empty database, on a simulated network and clock.
 import json
 import keys { FakeKeys }
+import tasks
 import server/db { Schema }
-import server/scenarios { Reply, TestClient, anonymous, as_user }
+import server/scenarios { Reply, TestClient, anonymous, as_user, kill, start }
 import server/test_db
 
 with scenarios
@@ -72,5 +73,96 @@ test "a version is a draft until it's published, and every planner sees it" {
     expect bo.get("/versions/99").status() == 404
     expect bo.post("/versions/99/publish", "").status() == 404
     expect bo.post("/versions", `{"name":""}`).status() == 400
+  })
+}
+
+// ## Trains
+
+// Takes calls such as "YRK 4 23:55:00 23:58:00".
+fn train_json(calls: [Str]) -> Text {
+  items = calls.map(call => {
+    [station, platform, arrival, departure] = call.split(' ').list() else panic("not a call")
+    json.object()
+      .text("station", station)
+      .text("platform", platform)
+      .text("arrival", arrival)
+      .text("departure", departure)
+      .finish()
+  })
+
+  "\{\"calls\":[{items.join(",")}]}"
+}
+
+fn put_train(client: TestClient, number: Int, calls: [Str], version: Int = 1) -> Reply {
+  client.put("/versions/{version}/trains/{number}", train_json(calls))
+}
+
+// Starts with draft 1, and the stations KGX, PBO and YRK, whose windows are four minutes.
+fn with_draft(scene: fn(TestClient)) {
+  with_server(() => {
+    ann = add_planner("ann")
+    for code in ["KGX", "PBO", "YRK"] { expect put_station(ann, code, 240).status() == 204 }
+    expect add_version(ann, "May") == 1
+    scene(ann)
+  })
+}
+
+const northbound: [Str] = [
+  "KGX 0 22:00:00 22:00:00",
+  "PBO 4A 22:50:10 22:52:20",
+  "YRK 10 23:59:00 00:02:00",
+]
+
+const southbound: [Str] = ["YRK 3 06:00:00 06:01:00", "KGX 1 08:00:00 08:00:00"]
+
+test "a train is saved, replaced and removed as a whole, in its own version alone" {
+  with_draft(ann => {
+    june = add_version(ann, "June")
+    for (version, number) in [(1, 10), (1, 9), (june, 10)] {
+      expect put_train(ann, number, northbound, version).status() == 200
+    }
+
+    expect put_train(ann, 10, southbound).status() == 200
+    kill()
+    start([])
+    expect ann.get("/versions/1/trains/10").body == train_json(southbound)
+    expect ann.get("/versions/1/trains").json_at("items") == `[{"number":9},{"number":10}]`
+
+    expect ann.delete("/versions/1/trains/10").status() == 200
+    expect ann.delete("/versions/1/trains/10").status() == 404
+    expect ann.get("/versions/1/trains/10").status() == 404
+    expect ann.get("/versions/1/trains").json_at("items") == `[{"number":9}]`
+    expect ann.get("/versions/1/trains/9").body == train_json(northbound)
+    expect ann.get("/versions/{june}/trains/10").body == train_json(northbound)
+  })
+}
+
+test "an edit that's refused leaves the train as it was" {
+  with_draft(ann => {
+    _ = put_train(ann, 1, northbound)
+    for bad in ["YRK 01 10:00:00 10:01:00", "YRK 4a 10:00:00 10:01:00", "YRK 1 24:00:00 00:01:00"] {
+      expect put_train(ann, 1, [southbound[0], bad]).status() == 400
+    }
+
+    expect put_train(ann, 1, []).status() == 400
+    expect put_train(ann, 1, List.filled(201, southbound[0])).status() == 400
+    expect put_train(ann, 1, [southbound[0], "EDB 1 10:00:00 10:01:00"]).status() == 422
+    expect put_train(ann, 1, southbound, version: 99).status() == 404
+    expect ann.get("/versions/99/trains").status() == 404
+
+    _ = ann.post("/versions/1/publish", "")
+    expect put_train(ann, 1, southbound).text_at("code") == "published"
+    expect put_train(ann, 2, southbound).status() == 409
+    expect ann.delete("/versions/1/trains/1").status() == 409
+    expect ann.get("/versions/1/trains/1").body == train_json(northbound)
+  })
+}
+
+test "when two planners save one train at once, their calls aren't mixed" {
+  with_draft(ann => {
+    (planners, wanted) = ([ann, add_planner("bo")], [copy northbound, copy southbound])
+    statuses = tasks.map_index(2, i => put_train(planners[i], 1, wanted[i]).status())
+    expect statuses == [200, 200]
+    expect wanted.any(calls => ann.get("/versions/1/trains/1").body == train_json(calls))
   })
 }

@@ -1,4 +1,5 @@
 // Stations and their clearance windows, which all versions share.
+import error
 import json { Json }
 import sql { Row }
 import server/db { Page, Tx }
@@ -13,7 +14,7 @@ pub fn add_routes(edit router: http.Router<Text>) {
   router.read("GET /stations", list_stations)
 }
 
-data Station is Json, Row { code: StationCode, clearance_seconds: Window }
+pub data Station is Json, Row { code: StationCode, clearance_seconds: Window }
 
 fn list_stations(_: SignedIn<Text>, paging: owned.Wanted<1000>) -> Page<Station> {
   db.page<Station>(access.stations(), "code", paging.page())
@@ -27,4 +28,16 @@ fn put_station(_: SignedIn<Text>, edit tx: Tx, code: StationCode, wanted: Cleara
     values ({code}, {wanted.clearance_seconds})
     on conflict (code) do update set clearance_seconds = excluded.clearance_seconds
     """)
+}
+
+// Returns these stations, and keeps their windows from changing until the transaction ends.
+pub fn lock(edit tx: Tx, codes: [StationCode]) -> List<Station> {
+  found = tx.all<Station>(
+    "select * from {access.writable_stations()} where code = any({codes}) order by code for share"
+  )
+  if not codes.all(code => found.any(station => station.code == code)) {
+    fail error.new(422, "A call is at a station that hasn't been added.", code: "unknown_station")
+  }
+
+  found
 }

@@ -1,4 +1,6 @@
 // What a timetable is made of, as plain values.
+import json { Json }
+import sql { Row }
 import ./clock { Stay, Time }
 
 // Only capitals are allowed, so that one place can't go by two spellings.
@@ -20,6 +22,14 @@ pub type Platform = Text
   where is_platform(it), "must be 1 to 16 capital letters or digits, with no leading zero"
 
 pub type TrainNumber = Int where 0 <= it <= 999_999_999
+
+// A call as its train sees it.
+pub data Call is Json, Row {
+  station: StationCode,
+  platform: Platform,
+  arrival: Time,
+  departure: Time,
+}
 
 // A call as its station sees it. `position` is its place among its train's calls, from 1.
 pub data StationCall {

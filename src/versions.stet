@@ -50,3 +50,16 @@ fn publish(_: SignedIn<Text>, edit tx: Tx, id: Int) -> Version {
     )
   )
 }
+
+pub fn check_exists(edit tx: Tx, id: Int) {
+  _ = error.found(tx.find<Version>(access.writable_versions(), id))
+}
+
+// Has a version's edits take turns, so that each sees the calls that the others saved. It also
+// keeps the version from being published until the transaction ends.
+pub fn lock_draft(edit tx: Tx, id: Int) {
+  version = error.found(tx.find_for_update<Version>(access.writable_versions(), id))
+  if version.status is :published {
+    fail error.conflict("A published version can't be edited.", code: "published")
+  }
+}
