@@ -32,9 +32,21 @@ fn number_below(limit: u8, digits: [u8]) -> Int? {
   if number < limit { Int(number) } else { none }
 }
 
+// Returns the time that's `seconds` later, or earlier if that's negative.
+pub fn Time.shifted(self, seconds: Int) -> Time {
+  claim (result.seconds - @seconds - seconds) % day == 0
+  claim never panics
+
+  Time { seconds: (@seconds + seconds.floor_mod(day)) % day }
+}
+
 // The time that a call holds its platform, with both ends included. If the departure is the earlier
 // time of day, the stay runs over midnight.
 pub data Stay { arrival: Time, departure: Time }
+
+pub fn Stay.shifted(self, seconds: Int) -> Stay {
+  Stay { arrival: @arrival.shifted(seconds), departure: @departure.shifted(seconds) }
+}
 
 // Returns the seconds from `start` until the clock next shows `end`.
 fn until(start: Time, end: Time) -> Second {
@@ -59,6 +71,11 @@ pub fn distance(a: Stay, b: Stay) -> Second {
 
   if a.includes(b.arrival) or b.includes(a.arrival) { return 0 }
   min(until(a.departure, b.arrival), until(b.departure, a.arrival))
+}
+
+// Two stays are the same distance apart wherever on the clock they're moved to together.
+pub proof fn midnight_makes_no_difference(a: Stay, b: Stay, seconds: Int) {
+  claim distance(a.shifted(seconds), b.shifted(seconds)) == distance(a, b)
 }
 
 pub spec fn holds(stay: Stay, second: Int) -> Bool {

@@ -35,3 +35,9 @@ test "stays that touch, match or lie inside one another are 0 apart" {
   )
   expect distance(stay("10:00:00", "10:30:00"), other) == 0
 }
+
+test "a shift goes round the clock, either way and any number of times" {
+  expect at("23:58:00").shifted(180) == at("00:01:00")
+  expect at("00:01:00").shifted(-180 - 2 * day) == at("23:58:00")
+  expect at("23:59:59").shifted(Int.max_value()) == at("15:30:06")
+}

@@ -166,3 +166,42 @@ test "when two planners save one train at once, their calls aren't mixed" {
     expect wanted.any(calls => ann.get("/versions/1/trains/1").body == train_json(calls))
   })
 }
+
+fn shift(client: TestClient, number: Int, seconds: Int) -> Reply {
+  client.post("/versions/1/trains/{number}/shift", json.object().int("seconds", seconds).finish())
+}
+
+test "a shift moves all of a train's calls, past midnight and back" {
+  with_draft(ann => {
+    _ = put_train(ann, 1, northbound)
+    expect shift(ann, 1, 70 * 60).status() == 200
+    expect ann.get("/versions/1/trains/1").body == train_json([
+      "KGX 0 23:10:00 23:10:00",
+      "PBO 4A 00:00:10 00:02:20",
+      "YRK 10 01:09:00 01:12:00",
+    ])
+
+    expect shift(ann, 1, -70 * 60).status() == 200
+    expect ann.get("/versions/1/trains/1").body == train_json(northbound)
+    expect shift(ann, 2, 60).status() == 404
+  })
+}
+
+test "shifts that are made at once all count" {
+  with_draft(ann => {
+    _ = put_train(ann, 1, southbound)
+    expect tasks.map_index(5, _ => shift(ann, 1, 60).status()).all(status => status == 200)
+    expect ann.get("/versions/1/trains/1").text_at("calls.0.arrival") == "06:05:00"
+  })
+}
+
+// This runs many times, and loses a different reply inside `simulate` each time.
+test "a retry doesn't shift a train twice, even if a reply is lost" {
+  with_draft(ann => {
+    _ = put_train(ann, 1, southbound)
+    retrying = ann.with_header("idempotency-key", "k")
+    _ = simulate(only: [:lost_reply], () => shift(retrying, 1, 60))
+    expect shift(retrying, 1, 60).status() == 200
+    expect ann.get("/versions/1/trains/1").text_at("calls.0.arrival") == "06:01:00"
+  })
+}

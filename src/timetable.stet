@@ -31,6 +31,10 @@ pub data Call is Json, Row {
   departure: Time,
 }
 
+pub fn Call.shifted(self, seconds: Int) -> Call {
+  Call { ..self, arrival: @arrival.shifted(seconds), departure: @departure.shifted(seconds) }
+}
+
 // A call as its station sees it. `position` is its place among its train's calls, from 1.
 pub data StationCall {
   train: TrainNumber,

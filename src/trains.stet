@@ -17,6 +17,7 @@ pub fn add_routes(edit router: http.Router<Text>) {
   router.query("GET /versions/:id/trains/:number", show_train)
   router.change("PUT /versions/:id/trains/:number", put_train)
   router.change("DELETE /versions/:id/trains/:number", remove_train)
+  router.change("POST /versions/:id/trains/:number/shift", shift_train)
 }
 
 data Listed is Json, Row { number: TrainNumber }
@@ -57,5 +58,20 @@ fn remove_train(_: SignedIn<Text>, edit tx: Tx, id: Int, number: TrainNumber) ->
   Edited.of(train_edits.apply(edit tx, id, number, calls => {
     if calls.is_empty() { fail error.not_found() }
     []
+  }))
+}
+
+data Shift is Json { seconds: Int }
+
+fn shift_train(
+  _: SignedIn<Text>,
+  edit tx: Tx,
+  id: Int,
+  number: TrainNumber,
+  shift: Shift,
+) -> Edited {
+  Edited.of(train_edits.apply(edit tx, id, number, calls => {
+    if calls.is_empty() { fail error.not_found() }
+    calls.map(call => call.shifted(shift.seconds))
   }))
 }
