@@ -1,9 +1,14 @@
 // Which of a station's calls conflict.
+import json { Json }
 import ./clock
 import ./timetable { StationCall, Window }
 
 // `distance_seconds` is 0 if the two are on the platform at once.
-pub data Conflict { first: StationCall, second: StationCall, distance_seconds: Int }
+pub data Conflict is Json { first: StationCall, second: StationCall, distance_seconds: Int }
+
+pub fn are_sorted(calls: [StationCall]) -> Bool {
+  every i in 1..calls.size { calls[i - 1].is_before(calls[i]) }
+}
 
 fn are_within(window: Window, a: StationCall, b: StationCall) -> Bool {
   clock.distance(a.stay(), b.stay()) < window
@@ -11,7 +16,7 @@ fn are_within(window: Window, a: StationCall, b: StationCall) -> Bool {
 
 // Returns the conflicts among one station's calls, but stops when it has found `most` of them.
 pub fn find(calls: [StationCall], window: Window, most: Size) -> List<Conflict> {
-  require every i in 1..calls.size { calls[i - 1].is_before(calls[i]) }
+  require are_sorted(calls)
   claim result.size <= most
   claim every conflict in result { is_conflict_among(calls, window, conflict) }
   claim if result.size < most { has_every_conflict(calls, window, result) }
@@ -88,6 +93,12 @@ spec fn is_in_order(report: [Conflict]) -> Bool {
   every j in 0..report.size, i in 0..j { is_listed_before(report[i], report[j]) }
 }
 
+pub spec fn is_report(calls: [StationCall], window: Window, report: [Conflict]) -> Bool {
+  (every conflict in report { is_conflict_among(calls, window, conflict) })
+    and has_every_conflict(calls, window, report)
+    and is_in_order(report)
+}
+
 // The harm to rule out: two trains are on one platform in the same second, and nobody is told.
 pub proof fn sharing_a_platform_is_reported(
   calls: [StationCall],
@@ -97,7 +108,7 @@ pub proof fn sharing_a_platform_is_reported(
   b: StationCall,
   second: clock.Second,
 ) {
-  require every i in 1..calls.size { calls[i - 1].is_before(calls[i]) }
+  require are_sorted(calls)
   require calls.has(a), calls.has(b), a.train < b.train, a.platform == b.platform
   require clock.holds(a.stay(), second), clock.holds(b.stay(), second)
   claim find(calls, window, most).size == most

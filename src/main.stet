@@ -11,6 +11,7 @@ import server/http
 import ./access { Role }
 import ./accounts
 import ./database
+import ./report_routes
 import ./stations
 import ./trains
 import ./versions
@@ -20,6 +21,7 @@ fn add_routes(edit router: http.Router<Text>) {
   stations.add_routes(edit router)
   versions.add_routes(edit router)
   trains.add_routes(edit router)
+  report_routes.add_routes(edit router)
   router.health("/healthz", () => true)
 }
 

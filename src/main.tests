@@ -205,3 +205,47 @@ test "a retry doesn't shift a train twice, even if a reply is lost" {
     expect ann.get("/versions/1/trains/1").text_at("calls.0.arrival") == "06:01:00"
   })
 }
+
+// ## Reports
+
+fn report(client: TestClient, code: Str, version: Int = 1) -> Reply {
+  client.get("/versions/{version}/stations/{code}/conflicts")
+}
+
+// Each conflict's two trains, and their distance.
+fn pairs(client: TestClient, code: Str, version: Int = 1) -> List<(Int, Int, Int)> {
+  reply = report(client, code, version)
+  List.filled_by(
+    reply.int_at("conflicts.size"),
+    i => (
+      reply.int_at("conflicts.{i}.first.train"),
+      reply.int_at("conflicts.{i}.second.train"),
+      reply.int_at("conflicts.{i}.distance_seconds"),
+    ),
+  )
+}
+
+test "a report shows both calls of a conflict across midnight" {
+  with_draft(ann => {
+    _ = put_train(ann, 10, ["KGX 1 22:00:00 22:00:00", "YRK 4 23:55:00 23:58:00"])
+    _ = put_train(ann, 9, ["YRK 4 00:01:00 00:03:00"])
+    expect report(ann, "YRK").body
+      == `{"version_id":1,"station":"YRK","clearance_seconds":240,"conflicts":[{`
+        + `"first":{"train":9,"position":1,"platform":"4","arrival":"00:01:00","departure":"00:03:00"},`
+        + `"second":{"train":10,"position":2,"platform":"4","arrival":"23:55:00","departure":"23:58:00"},`
+        + `"distance_seconds":180}]}`
+  })
+}
+
+test "a report has its own station's and version's pairs, in order of train number" {
+  with_draft(ann => {
+    june = add_version(ann, "June")
+    for number in [100, 9, 10] { _ = put_train(ann, number, ["YRK 4 10:00:00 10:01:00"]) }
+    _ = put_train(ann, 1, ["YRK 5 10:00:00 10:01:00", "KGX 4 10:00:00 10:01:00"])
+    _ = put_train(ann, 2, ["YRK 4 10:00:00 10:01:00"], june)
+
+    expect pairs(ann, "YRK") == [(9, 10, 0), (9, 100, 0), (10, 100, 0)]
+    expect pairs(ann, "KGX") == [] and pairs(ann, "PBO") == [] and pairs(ann, "YRK", june) == []
+    expect report(ann, "EDB").status() == 404 and report(ann, "YRK", 99).status() == 404
+  })
+}

@@ -30,6 +30,10 @@ fn put_station(_: SignedIn<Text>, edit tx: Tx, code: StationCode, wanted: Cleara
     """)
 }
 
+pub fn find(edit tx: Tx, code: StationCode) -> Station {
+  error.found(tx.one<Station>("select * from {access.stations()} where code = {code}"))
+}
+
 // Returns these stations, and keeps their windows from changing until the transaction ends.
 pub fn lock(edit tx: Tx, codes: [StationCode]) -> List<Station> {
   found = tx.all<Station>(

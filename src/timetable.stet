@@ -36,7 +36,7 @@ pub fn Call.shifted(self, seconds: Int) -> Call {
 }
 
 // A call as its station sees it. `position` is its place among its train's calls, from 1.
-pub data StationCall {
+pub data StationCall is Json, Row {
   train: TrainNumber,
   position: Int,
   platform: Platform,

@@ -4,6 +4,7 @@ import error
 import sql { Row }
 import server/db { Tx }
 import server/db_group
+import ./reports
 import ./stations
 import ./timetable { Call, TrainNumber }
 import ./versions
@@ -55,6 +56,10 @@ pub fn apply(
 
   after = saved.calls_in_order()
 
-  _ = stations.lock(edit tx, Set.of((before + after).map(call => call.station)).keys())
+  codes = Set.of((before + after).map(call => call.station)).keys()
+  for station in stations.lock(edit tx, codes) {
+    reports.check_quota(edit tx, version_id, station.code)
+  }
+
   Edit { before, after }
 }
