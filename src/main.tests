@@ -1,4 +1,5 @@
 // These tests run the real server beside an empty database, on a simulated network and clock.
+import csv
 import json
 import keys { FakeKeys }
 import tasks
@@ -247,5 +248,31 @@ test "a report has its own station's and version's pairs, in order of train numb
     expect pairs(ann, "YRK") == [(9, 10, 0), (9, 100, 0), (10, 100, 0)]
     expect pairs(ann, "KGX") == [] and pairs(ann, "PBO") == [] and pairs(ann, "YRK", june) == []
     expect report(ann, "EDB").status() == 404 and report(ann, "YRK", 99).status() == 404
+  })
+}
+
+fn download(client: TestClient, code: Str) -> Reply {
+  client.get("/versions/1/stations/{code}/conflicts.csv")
+}
+
+test "a report downloads as a spreadsheet, with a row for each conflict" {
+  with_draft(ann => {
+    _ = put_train(ann, 10, ["YRK 1E5 12:00:00 12:00:30", "YRK 4 23:55:00 23:58:00"])
+    _ = put_train(ann, 9, ["YRK 4 00:01:00 00:03:00", "YRK 1E5 11:59:00 12:01:00"])
+
+    sheet = download(ann, "YRK")
+    expect sheet.header("content-type") == "text/csv; charset=utf-8"
+    expect sheet.header("content-disposition").contains("conflicts-YRK-version-1.csv")
+    expect sheet.body.starts_with("\u{feff}")
+    expect csv.rows(sheet.body, ',').map(cells => cells.join(",")) == [
+      "station,platform,first_train,first_position,first_arrival,first_departure,"
+        + "second_train,second_position,second_arrival,second_departure,"
+        + "distance_seconds,clearance_seconds",
+      "YRK,4,9,1,00:01:00,00:03:00,10,2,23:55:00,23:58:00,180,240",
+      "YRK,'1E5,9,2,11:59:00,12:01:00,10,1,12:00:00,12:00:30,0,240",
+    ]
+
+    expect download(ann, "KGX").body.lines().size == 1
+    expect download(ann, "EDB").status() == 404
   })
 }

@@ -1,16 +1,57 @@
-// The routes that open a station's conflict report.
+// The routes that open and download a station's conflict report.
+import csv
 import server/db { Tx }
 import server/http { SignedIn }
+import server/sheets
 import server/verbs { Verbs }
 import ./reports { Report }
-import ./timetable { StationCode }
+import ./timetable { StationCall, StationCode }
 import ./versions
 
 pub fn add_routes(edit router: http.Router<Text>) {
   router.query("GET /versions/:id/stations/:code/conflicts", show_report)
+  router.query("GET /versions/:id/stations/:code/conflicts.csv", download_report)
 }
 
 fn show_report(_: SignedIn<Text>, edit tx: Tx, id: Int, code: StationCode) -> Report {
   versions.check_exists(edit tx, id)
   reports.get(edit tx, id, code)
+}
+
+const headings: List<Text> = [
+  "station", "platform",
+  "first_train", "first_position", "first_arrival", "first_departure",
+  "second_train", "second_position", "second_arrival", "second_departure",
+  "distance_seconds", "clearance_seconds",
+]
+
+fn download_report(
+  caller: SignedIn<Text>,
+  edit tx: Tx,
+  id: Int,
+  code: StationCode,
+) -> http.Response {
+  report = show_report(caller, edit tx, id, code)
+
+  // As :words, a platform such as 1E5 isn't taken for a number.
+  var sheet = csv.Writer.for_people(',', [:words, :words])
+  sheet.write_row(headings)
+  for conflict in report.conflicts {
+    sheet.write_cell(report.station)
+    sheet.write_cell(conflict.first.platform)
+    write_call(edit sheet, conflict.first)
+    write_call(edit sheet, conflict.second)
+    sheet.write_cell("{conflict.distance_seconds}")
+    sheet.write_cell("{report.clearance_seconds}")
+    sheet.end_row()
+  }
+
+  sheets.download("conflicts-{code}-version-{id}.csv", sheet)
+}
+
+fn write_call(edit sheet: csv.Writer, call: StationCall) {
+  sheet.write_cell("{call.train}")
+  sheet.write_cell("{call.position}")
+  sheet.write_cell("{call.arrival}")
+  sheet.write_cell("{call.departure}")
 }
