@@ -51,6 +51,26 @@ pub fn find(calls: [StationCall], window: Window, most: Size) -> List<Conflict> 
   found
 }
 
+// Returns true if an edit has to discard a station's report. `before` and `after` are the edited
+// train's calls there, and `others` are those of every other train.
+pub fn must_discard(
+  window: Window,
+  others: [StationCall],
+  before: [StationCall],
+  after: [StationCall],
+) -> Bool {
+  claim result == (has_neighbor(window, before, others) or has_neighbor(window, after, others))
+
+  is_near_another(window, before, others) or is_near_another(window, after, others)
+}
+
+fn is_near_another(window: Window, own: [StationCall], others: [StationCall]) -> Bool {
+  own.any(call => {
+    others.any(other => are_within(window, call, other))
+      or own.any(other => other != call and are_within(window, call, other))
+  })
+}
+
 // ## What a report should be
 
 spec fn precedes(a: StationCall, b: StationCall) -> Bool {
@@ -113,4 +133,50 @@ pub proof fn sharing_a_platform_is_reported(
   require clock.holds(a.stay(), second), clock.holds(b.stay(), second)
   claim find(calls, window, most).size == most
     or any conflict in find(calls, window, most) { conflict.first == a and conflict.second == b }
+}
+
+// ## When a report may be kept
+
+// One of a train's calls is within the window of another call, on whatever platform.
+spec fn has_neighbor(window: Window, own: [StationCall], others: [StationCall]) -> Bool {
+  any call in own, other in own + others {
+    (other != call or others.has(other)) and distance_between(call, other) < window
+  }
+}
+
+spec fn is_made_of(calls: [StationCall], own: [StationCall], others: [StationCall]) -> Bool {
+  (every call in calls { own.has(call) or others.has(call) })
+    and (every call in own { calls.has(call) })
+    and (every call in others { calls.has(call) })
+}
+
+// The harm to rule out: an edit keeps a report that's no longer the one that would be computed.
+pub proof fn a_kept_report_equals_a_fresh_one(
+  window: Window,
+  most: Size,
+  others: [StationCall],
+  before: [StationCall],
+  after: [StationCall],
+  old_calls: [StationCall],
+  new_calls: [StationCall],
+) {
+  require are_sorted(old_calls), is_made_of(old_calls, before, others)
+  require are_sorted(new_calls), is_made_of(new_calls, after, others)
+  require find(old_calls, window, most).size < most
+  require not must_discard(window, others, before, after)
+  claim find(new_calls, window, most) == find(old_calls, window, most)
+
+  (stored, fresh) = (find(old_calls, window, most), find(new_calls, window, most))
+  prove is_report(new_calls, window, stored)
+  prove every conflict in fresh { stored.has(conflict) }
+  subset_is_no_longer(fresh, stored)
+  prove every conflict in stored { fresh.has(conflict) }
+  same_members_sorted(fresh, stored, (x, y) => is_listed_before(x, y))
+}
+
+proof fn subset_is_no_longer(part: [Conflict], whole: [Conflict]) {
+  require is_in_order(part), is_in_order(whole), every conflict in part { whole.has(conflict) }
+  claim part.size <= whole.size
+
+  if part.size > 0 and whole.size > 0 { subset_is_no_longer(part[1..], whole[1..]) }
 }

@@ -48,3 +48,17 @@ test "two calls of one train can conflict" {
   calls = [call(7, "1", "10:00:00", "10:01:00"), call(7, "1", "10:02:00", "10:03:00", position: 3)]
   expect pairs(calls, 90) == [(7, 7, 60)]
 }
+
+test "an edit discards a report if its old or its new call is near another, even over midnight" {
+  others = [call(1, "4", "00:01:00", "00:03:00")]
+  (near, far) = ([call(2, "4", "23:55:00", "23:58:00")], [call(2, "4", "23:55:00", "23:57:00")])
+  expect must_discard(240, others, far, near) and must_discard(240, others, near, far)
+  expect must_discard(240, others, [], near) and must_discard(240, others, near, [])
+  expect not must_discard(240, others, far, far) and not must_discard(240, [], near, far)
+}
+
+test "the other call may be on another platform, or the train's own" {
+  own = call(2, "4", "10:00:00", "10:01:00")
+  expect must_discard(60, [call(1, "5", "10:00:00", "10:01:00")], [], [own])
+  expect must_discard(60, [], [], [own, StationCall { ..own, position: 2 }])
+}
