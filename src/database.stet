@@ -1,4 +1,5 @@
 // The tables. `stet test` checks every statement in the program against them.
+import server/cached
 import server/db
 import server/db_group
 import server/idempotency_sql
@@ -65,5 +66,6 @@ pub Migrations is db.Schema {
         create index train_call_by_station on train_call (version_id, station, train, position)
         """,
     ),
+    cached.create_table,
   ]
 }

@@ -276,3 +276,71 @@ test "a report downloads as a spreadsheet, with a row for each conflict" {
     expect download(ann, "EDB").status() == 404
   })
 }
+
+// ## Stored reports
+
+fn discarded(reply: Reply) -> List<Text> {
+  json.decode<List<Text>>(reply.json_at("discarded_reports"))
+}
+
+test "a report follows a train that's shifted past midnight, moved away and removed" {
+  with_draft(ann => {
+    _ = put_train(ann, 1, ["YRK 4 00:01:00 00:03:00"])
+    expect discarded(put_train(ann, 2, ["KGX 1 21:00:00 21:00:00", "YRK 4 23:45:00 23:48:00"]))
+      == []
+    expect pairs(ann, "YRK") == [] and download(ann, "YRK").body.lines().size == 1
+
+    expect discarded(shift(ann, 2, 600)) == ["YRK"]
+    expect pairs(ann, "YRK") == [(1, 2, 180)] and download(ann, "YRK").body.lines().size == 2
+    expect discarded(shift(ann, 2, 600)) == ["YRK"]
+    expect pairs(ann, "YRK") == [(1, 2, 120)]
+
+    // Only its old call is at YRK.
+    expect discarded(put_train(ann, 2, ["PBO 4 00:01:00 00:03:00"])) == ["YRK"]
+    expect pairs(ann, "YRK") == [] and pairs(ann, "PBO") == []
+
+    expect discarded(put_train(ann, 1, ["PBO 4 00:02:00 00:02:00"])) == ["PBO"]
+    expect pairs(ann, "PBO") == [(1, 2, 0)]
+    expect discarded(ann.delete("/versions/1/trains/2")) == ["PBO"]
+    expect pairs(ann, "PBO") == []
+  })
+}
+
+test "a report is kept through edits that are far away, at another station or in another version" {
+  with_draft(ann => {
+    june = add_version(ann, "June")
+    for number in [1, 2] { _ = put_train(ann, number, ["YRK 4 10:00:00 10:01:00"]) }
+    expect pairs(ann, "YRK") == [(1, 2, 0)]
+
+    // This goes behind the server's back, so that a stored report can be told from a fresh one.
+    with db.Pool = db.new_pool(), db.Db = test_db.of_scene() {
+      _ = db.execute(db.unchecked("update train_call set platform = '5' where train = 2"))
+    }
+
+    expect put_train(ann, 3, ["YRK 4 10:05:00 10:06:00"]).status() == 200
+    for number in [4, 5] {
+      expect put_train(ann, number, ["KGX 4 10:00:00 10:01:00"]).status() == 200
+      expect put_train(ann, number, ["YRK 4 10:00:00 10:01:00"], june).status() == 200
+    }
+
+    expect put_station(ann, "YRK", 240).status() == 204
+    expect pairs(ann, "YRK") == [(1, 2, 0)]
+
+    expect discarded(shift(ann, 3, -1)) == ["YRK"]
+    expect pairs(ann, "YRK") == [(1, 3, 239)]
+  })
+}
+
+test "a report follows its window, even back to one that it was stored under" {
+  with_draft(ann => {
+    _ = put_train(ann, 1, ["YRK 4 10:00:00 10:01:00"])
+    expect pairs(ann, "YRK") == []
+
+    _ = put_station(ann, "YRK", 60)
+    expect discarded(put_train(ann, 2, ["YRK 4 10:03:00 10:04:00"])) == []
+    expect pairs(ann, "YRK") == [] and report(ann, "YRK").int_at("clearance_seconds") == 60
+
+    _ = put_station(ann, "YRK", 240)
+    expect pairs(ann, "YRK") == [(1, 2, 120)]
+  })
+}

@@ -1,11 +1,12 @@
-// A station's conflict report for one version.
+// A station's conflict report for one version, which is stored until something near it changes.
 import error
 import json { Json }
+import server/cached
 import server/db { Tx }
 import ./access
 import ./conflicts { Conflict }
-import ./stations
-import ./timetable { StationCall, StationCode, Window }
+import ./stations { Station }
+import ./timetable { Call, StationCall, StationCode, TrainNumber, Window }
 
 // These bound a report's time and its size, which both grow with the square of the calls.
 const max_station_calls = 5_000
@@ -38,18 +39,66 @@ fn all_conflicts(calls: [StationCall], window: Window) -> List<Conflict> {
   found
 }
 
-pub fn get(edit tx: Tx, version_id: Int, station: StationCode) -> Report {
-  window = stations.find(edit tx, station).clearance_seconds
-  found = all_conflicts(calls_at(edit tx, version_id, station), window)
-  Report { version_id, station, clearance_seconds: window, conflicts: found }
+data ReportOf is Json { version_id: Int, station: StationCode }
+
+// The cache forgets by owner, so each report is its own.
+fn ReportOf.owner(self) -> Text { "{@version_id}/{@station}" }
+
+ReportOf is cached.Question<Text> {
+  name = "conflict_reports"
+  ttl = 24h
+
+  fn answer(self, _owner: Text, edit tx: Tx) -> Report {
+    window = stations.find(edit tx, @station).clearance_seconds
+    found = all_conflicts(calls_at(edit tx, @version_id, @station), window)
+    Report {
+      version_id: @version_id,
+      station: @station,
+      clearance_seconds: window,
+      conflicts: found,
+    }
+  }
 }
 
-// Call this once an edit has been saved, for each station that it adds calls to.
-pub fn check_quota(edit tx: Tx, version_id: Int, station: StationCode) {
-  if calls_at(edit tx, version_id, station).size > max_station_calls {
+// Returns the stored report, or computes and stores it.
+pub fn get(edit tx: Tx, version_id: Int, station: StationCode) -> Report {
+  question = ReportOf { version_id, station }
+  cached.get(edit tx, question.owner(), question)
+}
+
+// Follows an edit that has just been saved, at one of the train's old or new stations. `before` is
+// all of the train's old calls. Returns true if it discarded the station's report, and fails if the
+// station is now over its quota.
+//
+// The version and the station have to be locked. Otherwise two changes could each be harmless by
+// what they saw, and together leave a stale report.
+pub fn follow_edit(
+  edit tx: Tx,
+  version_id: Int,
+  station: Station,
+  train: TrainNumber,
+  before: [Call],
+) -> Bool {
+  calls = calls_at(edit tx, version_id, station.code)
+  if calls.size > max_station_calls {
     fail error.conflict(
       "A version may have at most {max_station_calls} calls at one station.",
       code: "station_full",
     )
   }
+
+  is_discarded = conflicts.must_discard(
+    station.clearance_seconds,
+    others: calls.filter(call => call.train != train),
+    before: timetable.calls_at(station.code, train, before),
+    after: calls.filter(call => call.train == train),
+  )
+  if is_discarded {
+    cached.forget<ReportOf, Text>(edit tx, ReportOf { version_id, station: station.code }.owner())
+  }
+
+  is_discarded
 }
+
+// For a change of window. That's rare, so it isn't worth finding just that station's reports.
+pub fn discard_all(edit tx: Tx) { cached.forget_everyones<ReportOf, Text>(edit tx) }

@@ -7,6 +7,7 @@ import server/http { SignedIn }
 import server/owned
 import server/verbs { Verbs }
 import ./access
+import ./reports
 import ./timetable { StationCode, Window }
 
 pub fn add_routes(edit router: http.Router<Text>) {
@@ -23,11 +24,14 @@ fn list_stations(_: SignedIn<Text>, paging: owned.Wanted<1000>) -> Page<Station>
 data Clearance is Json { clearance_seconds: Window }
 
 fn put_station(_: SignedIn<Text>, edit tx: Tx, code: StationCode, wanted: Clearance) {
-  tx.execute("""
+  changed = tx.execute_one<Station>("""
     insert into {access.writable_stations()} (code, clearance_seconds)
     values ({code}, {wanted.clearance_seconds})
     on conflict (code) do update set clearance_seconds = excluded.clearance_seconds
+    where station.clearance_seconds <> excluded.clearance_seconds
+    returning *
     """)
+  if changed is not none { reports.discard_all(edit tx) }
 }
 
 pub fn find(edit tx: Tx, code: StationCode) -> Station {

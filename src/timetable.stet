@@ -50,3 +50,15 @@ pub fn StationCall.stay(self) -> Stay { Stay { arrival: @arrival, departure: @de
 pub fn StationCall.is_before(self, other: StationCall) -> Bool {
   @train < other.train or (@train == other.train and @position < other.position)
 }
+
+// Returns those of a train's calls that are at one station.
+pub fn calls_at(station: StationCode, train: TrainNumber, calls: [Call]) -> List<StationCall> {
+  var found = List<StationCall>()
+  for index, call in calls {
+    if call.station != station { continue }
+    Call { platform, arrival, departure, .. } = call
+    found.push(StationCall { train, position: index + 1, platform, arrival, departure })
+  }
+
+  found
+}

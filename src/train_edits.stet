@@ -1,12 +1,14 @@
 // The one way to change a train. It takes the locks that the rules depend on, always in this order:
 // the version, the train, and then its stations.
 import error
+import json { Json }
 import sql { Row }
 import server/db { Tx }
 import server/db_group
+import server/row_ids
 import ./reports
 import ./stations
-import ./timetable { Call, TrainNumber }
+import ./timetable { Call, StationCode, TrainNumber }
 import ./versions
 
 data TrainRow is Row {}
@@ -35,7 +37,9 @@ fn Train.calls_in_order(self) -> List<Call> {
   @calls.entry_list().sorted_by(entry => entry.key).map(entry => entry.value)
 }
 
-pub data Edit { before: List<Call>, after: List<Call> }
+// The train as an edit left it, and the stations whose reports that discarded.
+pub data Edited is Json { calls: List<Call>, discarded_reports: List<StationCode> }
+pub Edited is row_ids.Searchable { skip calls, discarded_reports }
 
 // Replaces a draft's train by what `change` makes of its calls. A train with no calls is one that
 // doesn't exist, so this also adds and removes trains.
@@ -44,7 +48,7 @@ pub fn apply(
   version_id: Int,
   number: TrainNumber,
   change: pure fn([Call]) -> List<Call> fails error.Error,
-) -> Edit {
+) -> Edited {
   versions.lock_draft(edit tx, version_id)
 
   key = db_group.key(["{version_id}", "{number}"])
@@ -57,9 +61,12 @@ pub fn apply(
   after = saved.calls_in_order()
 
   codes = Set.of((before + after).map(call => call.station)).keys()
+  var discarded_reports = List<StationCode>()
   for station in stations.lock(edit tx, codes) {
-    reports.check_quota(edit tx, version_id, station.code)
+    if reports.follow_edit(edit tx, version_id, station, number, before) {
+      discarded_reports.push(station.code)
+    }
   }
 
-  Edit { before, after }
+  Edited { calls: after, discarded_reports }
 }

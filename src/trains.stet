@@ -5,11 +5,10 @@ import sql { Row }
 import server/db { Page, Tx }
 import server/http { SignedIn }
 import server/owned
-import server/row_ids
 import server/verbs { Verbs }
 import ./access
 import ./timetable { Call, TrainNumber }
-import ./train_edits
+import ./train_edits { Edited }
 import ./versions
 
 pub fn add_routes(edit router: http.Router<Text>) {
@@ -44,21 +43,15 @@ fn show_train(_: SignedIn<Text>, edit tx: Tx, id: Int, number: TrainNumber) -> T
   Train { calls }
 }
 
-// The train as an edit left it.
-data Edited is Json { calls: List<Call> }
-Edited is row_ids.Searchable { skip calls }
-
-fn Edited.of(done: train_edits.Edit) -> Edited { Edited { calls: done.after } }
-
 fn put_train(_: SignedIn<Text>, edit tx: Tx, id: Int, number: TrainNumber, new: Train) -> Edited {
-  Edited.of(train_edits.apply(edit tx, id, number, _ => new.calls))
+  train_edits.apply(edit tx, id, number, _ => new.calls)
 }
 
 fn remove_train(_: SignedIn<Text>, edit tx: Tx, id: Int, number: TrainNumber) -> Edited {
-  Edited.of(train_edits.apply(edit tx, id, number, calls => {
+  train_edits.apply(edit tx, id, number, calls => {
     if calls.is_empty() { fail error.not_found() }
     []
-  }))
+  })
 }
 
 data Shift is Json { seconds: Int }
@@ -70,8 +63,8 @@ fn shift_train(
   number: TrainNumber,
   shift: Shift,
 ) -> Edited {
-  Edited.of(train_edits.apply(edit tx, id, number, calls => {
+  train_edits.apply(edit tx, id, number, calls => {
     if calls.is_empty() { fail error.not_found() }
     calls.map(call => call.shifted(shift.seconds))
-  }))
+  })
 }
