@@ -8,5 +8,5 @@ limits src/main.stet
   // One file says which rows a statement can reach. Plain SQL can reach any (stet doc POSTGRES).
   only src/access may use server/tables
   only src/stations may use src/access.writable_stations
-  only src/versions may use src/access.writable_versions
+  only src/versions may use src/access.writable_versions, src/access.writable_trains, src/access.writable_calls
   only src/train_edits may use db.unchecked, server/db_group.update

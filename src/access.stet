@@ -93,3 +93,6 @@ pub fn trains_in(version_id: Int) -> sql.Rows<Trains> {
 pub fn calls_in(version_id: Int) -> sql.Rows<Calls> {
   Calls.rows().where("version_id = {version_id}").read_only()
 }
+
+pub fn writable_trains() -> sql.Writable<Trains, sql.Everyone> { Trains.rows() }
+pub fn writable_calls() -> sql.Writable<Calls, sql.Everyone> { Calls.rows() }

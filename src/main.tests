@@ -277,6 +277,26 @@ test "a report downloads as a spreadsheet, with a row for each conflict" {
   })
 }
 
+test "a copy of a published version is a draft with its own trains and reports" {
+  with_draft(ann => {
+    for number in [1, 2] { _ = put_train(ann, number, northbound) }
+    _ = ann.post("/versions/1/publish", "")
+    expect report(ann, "YRK", version: 2).status() == 404
+
+    draft = ann.post("/versions", `{"name":"June","copy_of":1}`)
+    expect draft.int_at("id") == 2 and draft.text_at("status") == "draft"
+    expect ann.get("/versions/2/trains/1").body == train_json(northbound)
+    expect pairs(ann, "YRK", version: 2) == [(1, 2, 0)]
+
+    expect put_train(ann, 2, southbound, version: 2).status() == 200
+    expect pairs(ann, "YRK", version: 2) == [] and pairs(ann, "YRK") == [(1, 2, 0)]
+
+    // 3 is the id that the copy itself would get.
+    expect ann.post("/versions", `{"name":"July","copy_of":3}`).status() == 404
+    expect ann.get("/versions").int_at("items.size") == 2
+  })
+}
+
 // ## Stored reports
 
 fn discarded(reply: Reply) -> List<Text> {

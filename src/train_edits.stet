@@ -1,4 +1,4 @@
-// The one way to change a train. It takes the locks that the rules depend on, always in this order:
+// The one way to edit a train. It takes the locks that the rules depend on, always in this order:
 // the version, the train, and then its stations.
 import error
 import json { Json }

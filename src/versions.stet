@@ -3,6 +3,7 @@ import error
 import json { Json }
 import sql { Row }
 import server/db { Page, Tx }
+import server/db_group
 import server/http { Created, SignedIn }
 import server/owned
 import server/row
@@ -23,16 +24,33 @@ Status is Json, Row
 data Version is Json, Row { id: Id<Versions>, name: Text, status: Status }
 
 type Name = Text where 1 <= it.char_count() <= 200
-data NewVersion is Json { name: Name }
+data NewVersion is Json { name: Name, copy_of: Int? = none }
 
 fn add_version(_: SignedIn<Text>, edit tx: Tx, new: NewVersion) -> Created<Version> {
-  Created(
-    row.required(
-      tx.execute_one<Version>(
-        "insert into {access.writable_versions()} (name, status) values ({new.name}, 'draft') returning *"
-      )
-    )
-  )
+  // The source is locked, so that no edit comes between copying its trains and their calls.
+  if new.copy_of is some(source_id) { _ = lock(edit tx, source_id) }
+
+  id = db_group.next_id(edit tx, "timetable_version (id)")
+  version = row.required(tx.execute_one<Version>("""
+    insert into {access.writable_versions()} (id, name, status) values ({id}, {new.name}, 'draft')
+    returning *
+    """))
+  if new.copy_of is some(source_id) { copy_trains(edit tx, source_id, id) }
+  Created(version)
+}
+
+// Nobody else can see the new version yet, so it needs no lock and has no reports to discard.
+fn copy_trains(edit tx: Tx, source_id: Int, new_id: Int) {
+  tx.execute("""
+    insert into {access.writable_trains()} (version_id, number)
+    select {new_id}, number from {access.trains_in(source_id)}
+    """)
+  tx.execute("""
+    insert into {access.writable_calls()}
+      (version_id, train, position, station, platform, arrival, departure)
+    select {new_id}, train, position, station, platform, arrival, departure
+    from {access.calls_in(source_id)}
+    """)
 }
 
 fn list_versions(_: SignedIn<Text>, paging: owned.Wanted<100>) -> Page<Version> {
@@ -55,11 +73,14 @@ pub fn check_exists(edit tx: Tx, id: Int) {
   _ = error.found(tx.find<Version>(access.writable_versions(), id))
 }
 
+fn lock(edit tx: Tx, id: Int) -> Version {
+  error.found(tx.find_for_update<Version>(access.writable_versions(), id))
+}
+
 // Has a version's edits take turns, so that each sees the calls that the others saved. It also
 // keeps the version from being published until the transaction ends.
 pub fn lock_draft(edit tx: Tx, id: Int) {
-  version = error.found(tx.find_for_update<Version>(access.writable_versions(), id))
-  if version.status is :published {
+  if lock(edit tx, id).status is :published {
     fail error.conflict("A published version can't be edited.", code: "published")
   }
 }
