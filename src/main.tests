@@ -429,3 +429,119 @@ test "whatever fails during an edit, the train is whole and its reports follow i
     expect pairs(ann, "YRK") == if is_edited { [] } else { [(1, 2, 0)] }
   })
 }
+
+// ## The server against a model
+// The model is written from the spec, and shares no code with the server. It counts in whole
+// minutes, of which it uses a few on each side of midnight, so that calls often meet.
+
+table ModelStation | code: Str {
+  kings_cross      | "KGX"
+  york             | "YRK"
+}
+
+type Minute = Int where -6 <= it <= 6
+type Minutes = Int where 1 <= it <= 4
+type Number = Int where 8 <= it <= 10
+
+data ModelCall { station: ModelStation, is_platform_1: Bool, arrival: Int, departure: Int }
+data NewCall { station: ModelStation, is_platform_1: Bool, arrival: Minute, dwell: Minutes }
+
+type Action =
+  | put(Number, NewCall, NewCall?)
+  | shift(Number, Minute)
+  | remove(Number)
+  | set_window(ModelStation, Minutes)
+
+type Actions = List<Action> where 6 <= it.size <= 14
+
+fn NewCall.model(self) -> ModelCall {
+  ModelCall {
+    station: @station,
+    is_platform_1: @is_platform_1,
+    arrival: @arrival,
+    departure: @arrival + @dwell - 1,
+  }
+}
+
+fn clock_text(minute: Int) -> Text {
+  "{(minute.floor_mod(1440) / 60).zero_pad(2)}:{minute.floor_mod(60).zero_pad(2)}:00"
+}
+
+fn ModelCall.words(self) -> Text {
+  "{@station.code} {if @is_platform_1 { 1 } else { 2 }} {clock_text(@arrival)} {clock_text(@departure)}"
+}
+
+fn minutes_apart(a: ModelCall, b: ModelCall) -> Int {
+  var least = 1440
+  for s in a.arrival..=a.departure {
+    for t in b.arrival..=b.departure {
+      least = min(least, min((s - t).floor_mod(1440), (t - s).floor_mod(1440)))
+    }
+  }
+
+  least
+}
+
+fn model_pairs(
+  trains: Map<Int, List<ModelCall>>,
+  station: ModelStation,
+  window: Int,
+) -> List<(Int, Int, Int)> {
+  var calls = List<(Int, ModelCall)>(), found = List<(Int, Int, Int)>()
+  for number in trains.keys().sorted() {
+    for call in trains[number] {
+      if call.station == station { calls.push((number, call)) }
+    }
+  }
+
+  for i, (a_number, a) in calls {
+    for (b_number, b) in calls[i + 1..] {
+      if a.is_platform_1 == b.is_platform_1 and minutes_apart(a, b) < window {
+        found.push((a_number, b_number, minutes_apart(a, b) * 60))
+      }
+    }
+  }
+
+  found
+}
+
+test "after any edits, each report is the one that a plain model computes" (actions: Actions) {
+  set_time_limit(5m)
+  with_draft(ann => {
+    var trains = Map<Int, List<ModelCall>>(), windows = [4, 4]
+    for action in actions {
+      match action {
+        :put(number, first, second) => {
+          var calls: List<ModelCall> = [first.model()]
+          if second is some(call) { calls.push(call.model()) }
+          words = calls.map(call => call.words())
+          expect put_train(ann, number, words.map(text => text[..])).status() == 200
+          trains[number] = calls
+        }
+        :shift(number, minutes) => {
+          expect shift(ann, number, minutes * 60).status()
+            == if trains.has(number) { 200 } else { 404 }
+          if edit trains.get(number) is some(calls) {
+            for edit call in calls {
+              call.arrival += minutes
+              call.departure += minutes
+            }
+          }
+        }
+        :remove(number) => {
+          status = if trains.swap_remove(number) is none { 404 } else { 200 }
+          expect ann.delete("/versions/1/trains/{number}").status() == status
+        }
+        :set_window(station, minutes) => {
+          expect put_station(ann, station.code, minutes * 60).status() == 204
+          windows[Int(station)] = minutes
+        }
+      }
+
+      // Reading each report also stores it, for the next action to keep or discard.
+      for station in ModelStation.all {
+        expect pairs(ann, station.code) == model_pairs(trains, station, windows[Int(station)])
+      }
+    }
+  })
+}
