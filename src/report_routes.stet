@@ -9,8 +9,11 @@ import ./timetable { StationCall, StationCode }
 import ./versions
 
 pub fn add_routes(edit router: http.Router<Text>) {
-  router.query("GET /versions/:id/stations/:code/conflicts", show_report)
-  router.query("GET /versions/:id/stations/:code/conflicts.csv", download_report)
+  // The largest report takes close to the usual limit on a request's CPU time.
+  router.with(http.Options { cpu: 2s }, large => {
+    large.query("GET /versions/:id/stations/:code/conflicts", show_report)
+    large.query("GET /versions/:id/stations/:code/conflicts.csv", download_report)
+  })
 }
 
 fn show_report(_: SignedIn<Text>, edit tx: Tx, id: Int, code: StationCode) -> Report {

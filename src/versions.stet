@@ -12,7 +12,8 @@ import server/verbs { Verbs }
 import ./access { Versions }
 
 pub fn add_routes(edit router: http.Router<Text>) {
-  router.change("POST /versions", add_version)
+  // Copying a version of a million calls takes about 20 seconds.
+  router.with(http.Options { time_limit: 5m }, slow => slow.change("POST /versions", add_version))
   router.read("GET /versions", list_versions)
   router.read("GET /versions/:id", show_version)
   router.change("POST /versions/:id/publish", publish)

@@ -1,0 +1,151 @@
+#!/usr/bin/env python3
+"""Runs two copies of the built server on one database, with the largest inputs that they allow."""
+import json
+import os
+import subprocess
+import tempfile
+import time
+import urllib.error
+import urllib.request
+from concurrent.futures import ThreadPoolExecutor
+
+TOKEN = "a-token-for-this-script-alone"
+PORTS = [int(os.environ["PORT"]) + offset for offset in (0, 1)]
+
+
+def send(method, path, body=None, expect=200, server=0):
+    request = urllib.request.Request(
+        f"http://127.0.0.1:{PORTS[server]}{path}",
+        method=method,
+        data=None if body is None else json.dumps(body).encode(),
+        headers={"authorization": f"Bearer {TOKEN}", "content-type": "application/json"},
+    )
+    started = time.monotonic()
+    try:
+        reply = urllib.request.urlopen(request, timeout=200)
+    except urllib.error.HTTPError as refusal:
+        reply = refusal
+    data = reply.read()
+    if (seconds := time.monotonic() - started) > 0.2:
+        print(f"{method} {path}: {len(data)} bytes in {seconds:.1f} s", flush=True)
+    assert reply.status == expect, (method, path, reply.status, data[:300])
+    return json.loads(data) if "json" in reply.headers.get("content-type", "") else data
+
+
+def wait_until_up(server):
+    for _ in range(600):
+        try:
+            return send("GET", "/stations", server=server)
+        except OSError:
+            time.sleep(0.1)
+    raise AssertionError("the server didn't start")
+
+
+def call(station, platform, second):
+    second %= 86400
+    clock = f"{second // 3600:02}:{second // 60 % 60:02}:{second % 60:02}"
+    return {"station": station, "platform": platform, "arrival": clock, "departure": clock}
+
+
+def new_version(**more):
+    return f"/versions/{send('POST', '/versions', {'name': 'Draft', **more}, expect=201)['id']}"
+
+
+def set_window(station, seconds):
+    send("PUT", f"/stations/{station}", {"clearance_seconds": seconds}, expect=204)
+
+
+def edits_at_once_on_both_servers():
+    """Eight planners shift their trains to midnight, while both servers keep storing reports."""
+    set_window("YRK", 60)
+    version = new_version()
+    report = f"{version}/stations/YRK/conflicts"
+
+    def plan(number):
+        train, server = f"{version}/trains/{number}", number % 2
+        send("PUT", train, {"calls": [call("YRK", "4", number - 4 - 6000 * (number + 1))]})
+        for _ in range(10):
+            send("POST", f"{train}/shift", {"seconds": 600 * (number + 1)}, server=server)
+            send("GET", report, server=1 - server)
+
+    with ThreadPoolExecutor(8) as pool:
+        list(pool.map(plan, range(8)))
+
+    for server in (0, 1):
+        found = send("GET", report, server=server)["conflicts"]
+        pairs = [(c["first"]["train"], c["second"]["train"], c["distance_seconds"]) for c in found]
+        assert pairs == [(a, b, b - a) for a in range(8) for b in range(a + 1, 8)], pairs
+
+
+def the_largest_report():
+    """5,000 calls are spread round the clock on one platform, 17 or 18 seconds apart."""
+    station, platform = "S" * 16, "P" * 16
+    set_window(station, 180)  # So each call conflicts with the next ten.
+    version = new_version()
+    for train in range(25):
+        calls = [call(station, platform, (train * 200 + i) * 86400 // 5000) for i in range(200)]
+        send("PUT", f"{version}/trains/{999_999_999 - train}", {"calls": calls})
+
+    one_more = {"calls": [call(station, "1", 0)]}
+    assert send("PUT", f"{version}/trains/1", one_more, expect=409)["code"] == "station_full"
+    send("GET", f"{version}/trains/1", expect=404)
+
+    report = f"{version}/stations/{station}/conflicts"
+    fresh = send("GET", report)
+    assert len(fresh["conflicts"]) == 50_000
+    assert send("GET", report) == fresh
+    assert len(send("GET", f"{report}.csv", server=1).splitlines()) == 50_001
+
+    set_window(station, 191)
+    for path in (report, f"{report}.csv"):
+        assert send("GET", path, expect=422)["code"] == "too_many_conflicts"
+
+
+def the_largest_edit():
+    """A train of 200 calls, each at a full station, in a version of a million calls."""
+    stations = [f"S{i}" for i in range(200)]
+    for station in stations:
+        set_window(station, 10)
+    version = new_version()
+    version_id = version.split("/")[-1]
+    seed = f"""
+        insert into train select {version_id}, n from generate_series(1, 4999) n;
+        insert into train_call
+        select {version_id}, n, i + 1, 'S' || i, '1', at, at
+        from generate_series(1, 4999) n, generate_series(0, 199) i,
+          lateral (select time '00:00' + n * interval '17 seconds' as at) times;
+        analyze train, train_call"""
+    subprocess.run(["psql", "-q", os.environ["DATABASE_URL"], "-c", seed], check=True)
+
+    train = f"{version}/trains/5000"
+    calls = [call(station, "1", -60) for station in stations]
+    assert send("PUT", train, {"calls": calls})["discarded_reports"] == []
+    assert send("POST", f"{train}/shift", {"seconds": 70})["discarded_reports"] == sorted(stations)
+
+    copy = new_version(copy_of=int(version_id))
+    assert len(send("GET", f"{copy}/stations/S199/conflicts")["conflicts"]) == 1
+
+
+with tempfile.TemporaryFile("w+") as log:
+    servers = [
+        subprocess.Popen(
+            [os.environ["PROGRAM"]],
+            env={**os.environ, "PORT": str(port), "ADMIN_TOKEN": TOKEN},
+            stderr=log,
+        )
+        for port in PORTS
+    ]
+    try:
+        for index in (0, 1):
+            wait_until_up(index)
+        edits_at_once_on_both_servers()
+        the_largest_report()
+        the_largest_edit()
+    except BaseException:
+        log.seek(0)
+        print("".join(log.readlines()[-10:]))
+        raise
+    finally:
+        for process in servers:
+            process.terminate()
+            process.wait()
