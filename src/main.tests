@@ -3,6 +3,7 @@ import csv
 import json
 import keys { FakeKeys }
 import tasks
+import server/access_test { Customer }
 import server/db { Schema }
 import server/scenarios { Reply, TestClient, anonymous, as_user, kill, start, wait }
 import server/test_db
@@ -428,6 +429,26 @@ test "whatever fails during an edit, the train is whole and its reports follow i
     expect is_edited or (train == train_json(southbound) and replies[0].end is not :status(200))
     expect pairs(ann, "YRK") == if is_edited { [] } else { [(1, 2, 0)] }
   })
+}
+
+// ## Access
+
+fn set_up_planner(name: Str) -> Customer {
+  planner = add_planner(name)
+  _ = put_station(planner, "YRK", 240)
+  version = add_version(planner, name)
+  for number in [1, 2] {
+    _ = put_train(planner, number, ["YRK 4 10:00:00 10:01:00"], version)
+  }
+
+  _ = report(planner, "YRK", version)
+  Customer { people: [planner], staff: [admin()], staff_only: ["/accounts/*"] }
+}
+
+// This finds each route by itself, including any that are added later.
+test "planners share the timetables, strangers see none, and only staff manage accounts" {
+  set_time_limit(5m)
+  access_test.run(with_server, set_up_planner, [:shared("/stations/*"), :shared("/versions/*")])
 }
 
 // ## The server against a model
