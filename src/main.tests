@@ -446,9 +446,27 @@ fn set_up_planner(name: Str) -> Customer {
 }
 
 // This finds each route by itself, including any that are added later.
-test "planners share the timetables, strangers see none, and only staff manage accounts" {
+test "planners share the timetables, and only staff manage accounts" {
   set_time_limit(5m)
   access_test.run(with_server, set_up_planner, [:shared("/stations/*"), :shared("/versions/*")])
+}
+
+// The test above lets a shared route be public.
+test "a stranger can't read or change anything" {
+  with_draft(ann => {
+    _ = put_train(ann, 1, southbound)
+    (train, conflicts) = ("/versions/1/trains/1", "/versions/1/stations/YRK/conflicts")
+    for path in ["/stations", "/versions", "/versions/1", "/versions/1/trains", train, conflicts] {
+      expect anonymous().get(path).status() == 401
+    }
+
+    expect download(anonymous(), "YRK").status() == 401
+    expect put_train(anonymous(), 1, northbound).status() == 401
+    expect shift(anonymous(), 1, 60).status() == 401
+    expect anonymous().delete(train).status() == 401
+    expect anonymous().post("/versions", `{"name":"June"}`).status() == 401
+    expect anonymous().post("/versions/1/publish", "").status() == 401
+  })
 }
 
 // ## The server against a model
