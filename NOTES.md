@@ -17,3 +17,10 @@
 ## Other rules
 - A call holds its platform from its arrival to its departure, both included. If the departure is the earlier time of day, the train stands over midnight.
 - The distance between two calls is the shortest time, either way round the clock, between a second that one holds and a second that the other does. It's 0 if they overlap.
+- Pairs are ordered by their first call and then their second. Calls are ordered by train number, as a number, and then by their `position` in the train, from 1.
+- A train's calls are kept in the order that they were sent, and their times needn't rise.
+- If two planners save one train, the later save replaces the earlier. Shifts add up.
+- A station's window applies to published versions too, so changing it changes their reports. It discards every stored report.
+- Stored reports are in each server's memory, for up to a day. A write to the tables by any other program doesn't discard them, so restart the servers after one.
+- Publishing can't be undone, and several versions may be published. Versions and stations are never deleted.
+- A version's edits take turns, and wait while it's being copied.
