@@ -25,8 +25,14 @@ fn Train.is_whole(self) -> Bool {
   (@row is none) == @calls.is_empty() and @calls.all((position, _) => 1 <= position <= @calls.size)
 }
 
+// The train has these calls and no others, at positions 1, 2 and so on.
+spec fn Train.has_calls(self, calls: [Call]) -> Bool {
+  @calls.size == calls.size and every i in 0..calls.size { @calls.get(i + 1) == some(calls[i]) }
+}
+
 fn Train.with_calls(calls: [Call]) -> Train {
   claim result.is_whole()
+  claim result.has_calls(calls)
 
   var train = Train { row: if calls.is_empty() { none } else { TrainRow {} } }
   for index, call in calls { train.calls[index + 1] = call }
@@ -34,7 +40,45 @@ fn Train.with_calls(calls: [Call]) -> Train {
 }
 
 fn Train.calls_in_order(self) -> List<Call> {
-  @calls.entry_list().sorted_by(entry => entry.key).map(entry => entry.value)
+  claim if @is_whole() { @has_calls(result) }
+
+  entries = @calls.entry_list().sorted_by(entry => entry.key)
+  spec positions = entries.map(entry => Int(entry.key))
+  prove if @is_whole() {
+    every i in 0..entries.size { positions[i] == i + 1 }
+  } by {
+    rising_positions_have_no_gap(positions)
+  }
+
+  entries.map(entry => entry.value)
+}
+
+proof fn rising_positions_have_no_gap(positions: [Int]) {
+  require every j in 0..positions.size, i in 0..j { positions[i] < positions[j] }
+  require every position in positions { 1 <= position <= positions.size }
+  claim every i in 0..positions.size { positions[i] == i + 1 }
+
+  if positions.size > 0 {
+    rising_positions_have_no_gap(positions[..positions.size - 1])
+  }
+}
+
+// The harm to rule out: saving a train and loading it loses, repeats or reorders a call.
+pub proof fn calls_come_back_as_given(calls: [Call]) {
+  claim Train.with_calls(calls).calls_in_order() == calls
+}
+
+// Gives the train the calls that `change` makes of its own, and returns those that it had.
+fn Train.change_calls(
+  edit self,
+  change: pure fn([Call]) -> List<Call> fails error.Error,
+) -> List<Call> {
+  claim if succeeds and (old self).is_whole() { (old self).has_calls(result) }
+  claim if succeeds { @is_whole() and @has_calls(change(result)) }
+
+  before = @calls_in_order()
+  self = Train.with_calls(change(before))
+  before
 }
 
 // The train as an edit left it, and the stations whose reports that discarded.
@@ -53,9 +97,7 @@ pub fn apply(
 
   key = db_group.key(["{version_id}", "{number}"])
   (before, saved) = db_group.update(edit tx, key, Train {}, Train.tables, Train.is_whole, train => {
-    calls = train.calls_in_order()
-    train = Train.with_calls(change(calls))
-    calls
+    train.change_calls(change)
   })
 
   after = saved.calls_in_order()

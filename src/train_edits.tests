@@ -1,0 +1,23 @@
+import ./clock { Time }
+
+fn call_at(seconds: clock.Second) -> Call {
+  Call { station: "YRK", platform: "4", arrival: Time { seconds }, departure: Time { seconds } }
+}
+
+test "calls are ordered by position, and not by their times or the order of loading" {
+  var train = Train { row: TrainRow {} }
+  for position in [10, 1, 11, 2, 9, 3, 8, 4, 7, 5, 6] {
+    train.calls[position] = call_at(100 - position)
+  }
+
+  expect train.is_whole()
+  expect train.calls_in_order() == List.filled_by(11, i => call_at(99 - i))
+}
+
+test "a train isn't whole if it has a gap, no calls, or calls but no row" {
+  call = call_at(0)
+  expect Train {}.is_whole()
+  expect not Train { row: TrainRow {}, calls: Map.of_pairs([(1, call), (3, call)]) }.is_whole()
+  expect not Train { row: TrainRow {} }.is_whole()
+  expect not Train { calls: Map.of_pairs([(1, call)]) }.is_whole()
+}
