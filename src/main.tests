@@ -189,6 +189,33 @@ test "a shift moves all of a train's calls, past midnight and back" {
   })
 }
 
+// The calls are seven minutes apart from `start`, and each is at a platform of its own.
+fn long_train(size: Size, start: Int) -> List<Text> {
+  List.filled_by(size, i => {
+    arrival = start + i * 420
+    "{["YRK", "KGX", "PBO"][i % 3]} {size - i} {time_text(arrival)} {time_text(arrival + i)}"
+  })
+}
+
+fn time_text(seconds: Int) -> Text {
+  parts = [seconds.floor_mod(86_400) / 3600, seconds.floor_mod(3600) / 60, seconds.floor_mod(60)]
+  parts.map(part => part.zero_pad(2)).join(":")
+}
+
+test "a long train keeps its calls in order as it's shifted, cut short and extended" {
+  with_draft(ann => {
+    for size in [12, 200, 9, 101] {
+      calls = long_train(size, start: 82_000)
+      expect put_train(ann, 1, calls.map(call => call[..])).status() == 200
+
+      moved = long_train(size, start: 82_000 + 3_601)
+      wanted = train_json(moved.map(call => call[..]))
+      expect "\{\"calls\":{shift(ann, 1, 3_601).json_at("calls")}}" == wanted
+      expect ann.get("/versions/1/trains/1").body == wanted
+    }
+  })
+}
+
 test "shifts that are made at once all count" {
   with_draft(ann => {
     _ = put_train(ann, 1, southbound)

@@ -31,8 +31,29 @@ pub data Call is Json, Row {
   departure: Time,
 }
 
-pub fn Call.shifted(self, seconds: Int) -> Call {
+fn Call.shifted(self, seconds: Int) -> Call {
   Call { ..self, arrival: @arrival.shifted(seconds), departure: @departure.shifted(seconds) }
+}
+
+// Returns a train's calls, moved round the clock.
+pub fn shifted(calls: [Call], seconds: Int) -> List<Call> {
+  claim result.size == calls.size
+  claim every i in 0..calls.size { is_moved_by(seconds, calls[i], result[i]) }
+
+  calls.map(call => call.shifted(seconds))
+}
+
+// Both times have moved by `seconds`, modulo one day, and nothing else has changed.
+spec fn is_moved_by(seconds: Int, was: Call, now: Call) -> Bool {
+  (now.arrival.seconds - was.arrival.seconds - seconds) % 86_400 == 0
+    and (now.departure.seconds - was.departure.seconds - seconds) % 86_400 == 0
+    and now == Call { ..was, arrival: now.arrival, departure: now.departure }
+}
+
+// The harm to rule out: a planner can't take a shift back.
+pub proof fn a_shift_can_be_undone(calls: [Call], seconds: Int, back: Int) {
+  require seconds + back == 0
+  claim shifted(shifted(calls, seconds), back) == calls
 }
 
 // A call as its station sees it. `position` is its place among its train's calls, from 1.

@@ -65,6 +65,6 @@ fn shift_train(
 ) -> Edited {
   train_edits.apply(edit tx, id, number, calls => {
     if calls.is_empty() { fail error.not_found() }
-    calls.map(call => call.shifted(shift.seconds))
+    timetable.shifted(calls, shift.seconds)
   })
 }
