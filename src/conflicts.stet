@@ -77,7 +77,7 @@ spec fn precedes(a: StationCall, b: StationCall) -> Bool {
   a.train < b.train or (a.train == b.train and a.position < b.position)
 }
 
-spec fn distance_between(a: StationCall, b: StationCall) -> Int {
+pub spec fn distance_between(a: StationCall, b: StationCall) -> Int {
   clock.distance(
     clock.Stay { arrival: a.arrival, departure: a.departure },
     clock.Stay { arrival: b.arrival, departure: b.departure },

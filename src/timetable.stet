@@ -74,12 +74,33 @@ pub fn StationCall.is_before(self, other: StationCall) -> Bool {
 
 // Returns those of a train's calls that are at one station.
 pub fn calls_at(station: StationCode, train: TrainNumber, calls: [Call]) -> List<StationCall> {
+  claim every call: StationCall { result.has(call) == is_call_at(station, train, calls, call) }
+
   var found = List<StationCall>()
   for index, call in calls {
+    invariant every seen: StationCall {
+      found.has(seen) == (seen.position <= index and is_call_at(station, train, calls, seen))
+    }
+
     if call.station != station { continue }
     Call { platform, arrival, departure, .. } = call
     found.push(StationCall { train, position: index + 1, platform, arrival, departure })
   }
 
   found
+}
+
+// `call` is the station's view of one of the train's `calls`.
+pub spec fn is_call_at(
+  station: StationCode,
+  train: TrainNumber,
+  calls: [Call],
+  call: StationCall,
+) -> Bool {
+  if call.train != train or not (1 <= call.position <= calls.size) { return false }
+  own = calls[call.position - 1]
+  own.station == station
+    and own.platform == call.platform
+    and own.arrival == call.arrival
+    and own.departure == call.departure
 }

@@ -1,0 +1,21 @@
+import ./clock { Time }
+
+const york = Station { code: "YRK", clearance_seconds: 60 }
+
+fn call(station: StationCode, seconds: clock.Second) -> Call {
+  Call { station, platform: "4", arrival: Time { seconds }, departure: Time { seconds } }
+}
+
+fn at_york(train: TrainNumber, calls: [Call]) -> List<StationCall> {
+  timetable.calls_at("YRK", train, calls)
+}
+
+test "a train's old call counts only at its own station" {
+  others = at_york(1, [call("YRK", 10)])
+  expect edit_discards(york, 2, [call("KGX", 0), call("YRK", 86_390)], others)
+  expect not edit_discards(york, 2, [call("KGX", 0), call("YRK", 5_000)], others)
+}
+
+test "a train's new call isn't near its own old one, which was never there with it" {
+  expect not edit_discards(york, 2, [call("YRK", 10)], at_york(2, [call("YRK", 20)]))
+}
