@@ -50,6 +50,24 @@ ReportOf is cached.Question<Text> {
   ttl = 24h
 
   fn answer(self, _owner: Text, edit tx: Tx) -> Report {
+    // It's the report of this version's calls at this station, under this station's window.
+    claim if succeeds {
+      any calls_at(_, version_id, code) returned calls {
+        version_id == @version_id
+          and code == @station
+          and result.version_id == @version_id
+          and conflicts.is_report(calls, result.clearance_seconds, result.conflicts)
+      }
+    }
+
+    claim if succeeds {
+      any stations.find(_, code) returned station {
+        code == @station
+          and result.station == code
+          and result.clearance_seconds == station.clearance_seconds
+      }
+    }
+
     window = stations.find(edit tx, @station).clearance_seconds
     found = all_conflicts(calls_at(edit tx, @version_id, @station), window)
     Report {
@@ -80,6 +98,20 @@ pub fn follow_edit(
   train: TrainNumber,
   before: [Call],
 ) -> Bool {
+  claim if succeeds {
+    any calls_at(_, version, code) returned calls {
+      version == version_id
+        and code == station.code
+        and result == edit_discards(station, train, before, calls)
+    }
+  }
+
+  claim if succeeds {
+    result == any cached.forget<ReportOf, Text>(_, owner) returned _ {
+      owner == ReportOf { version_id, station: station.code }.owner()
+    }
+  }
+
   calls = calls_at(edit tx, version_id, station.code)
   if calls.size > max_station_calls {
     fail error.conflict(

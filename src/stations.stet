@@ -40,6 +40,12 @@ pub fn find(edit tx: Tx, code: StationCode) -> Station {
 
 // Returns these stations, and keeps their windows from changing until the transaction ends.
 pub fn lock(edit tx: Tx, codes: [StationCode]) -> List<Station> {
+  claim if succeeds {
+    every code in codes {
+      any station in result { station.code == code }
+    }
+  }
+
   found = tx.all<Station>(
     "select * from {access.writable_stations()} where code = any({codes}) order by code for share"
   )

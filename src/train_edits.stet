@@ -93,22 +93,68 @@ pub fn apply(
   number: TrainNumber,
   change: pure fn([Call]) -> List<Call> fails error.Error,
 ) -> Edited {
-  versions.lock_draft(edit tx, version_id)
-
-  key = db_group.key(["{version_id}", "{number}"])
-  (before, saved) = db_group.update(edit tx, key, Train {}, Train.tables, Train.is_whole, train => {
-    train.change_calls(change)
-  })
-
-  after = saved.calls_in_order()
-
-  codes = Set.of((before + after).map(call => call.station)).keys()
-  var discarded_reports = List<StationCode>()
-  for station in stations.lock(edit tx, codes) {
-    if reports.follow_edit(edit tx, version_id, station, number, before) {
-      discarded_reports.push(station.code)
+  // The reports follow whatever was saved.
+  claim if succeeds {
+    after save(_, version, train, _) returned saved {
+      any follow_at_stations(_, its_version, its_train, its_saved) returned _ {
+        its_version == version and its_train == train and its_saved == saved
+      }
     }
   }
 
-  Edited { calls: after, discarded_reports }
+  versions.lock_draft(edit tx, version_id)
+  saved = save(edit tx, version_id, number, change)
+  discarded_reports = follow_at_stations(edit tx, version_id, number, saved)
+  Edited { calls: saved.after, discarded_reports }
+}
+
+// A train's calls on each side of an edit.
+data Saved { before: List<Call>, after: List<Call> }
+
+fn save(
+  edit tx: Tx,
+  version_id: Int,
+  number: TrainNumber,
+  change: pure fn([Call]) -> List<Call> fails error.Error,
+) -> Saved {
+  key = db_group.key(["{version_id}", "{number}"])
+  (before, stored) = db_group.update(
+    edit tx,
+    key,
+    Train {},
+    Train.tables,
+    Train.is_whole,
+    train => { train.change_calls(change) },
+  )
+
+  Saved { before, after: stored.calls_in_order() }
+}
+
+// Returns the stations whose reports were discarded.
+fn follow_at_stations(
+  edit tx: Tx,
+  version_id: Int,
+  number: TrainNumber,
+  saved: Saved,
+) -> List<StationCode> {
+  // No station is left out, even one that the train has left.
+  claim if succeeds {
+    every call in saved.before + saved.after {
+      any reports.follow_edit(_, _, station, _, _) returned _ { station.code == call.station }
+    }
+  }
+
+  claim before reports.follow_edit(_, version, _, train, calls) {
+    version == version_id and train == number and calls == saved.before
+  }
+
+  codes = Set.of((saved.before + saved.after).map(call => call.station)).keys()
+  var discarded = List<StationCode>()
+  for station in stations.lock(edit tx, codes) {
+    if reports.follow_edit(edit tx, version_id, station, number, saved.before) {
+      discarded.push(station.code)
+    }
+  }
+
+  discarded
 }
