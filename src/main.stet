@@ -12,9 +12,38 @@ import ./access { Role }
 import ./accounts
 import ./database
 import ./report_routes
+import ./reports
 import ./stations
+import ./train_edits
 import ./trains
 import ./versions
+
+// ## Rules for every route, including any that's added later
+
+// Nothing else writes to the database. So a train is only written by an edit, or by a copy.
+claim never uses Db.write except [
+  train_edits.apply,
+  versions.add_version,
+  versions.publish,
+  stations.put_station,
+  accounts.add_account,
+  accounts.replace_token,
+]
+
+// A train is only saved in a version that this transaction has locked, and found to be a draft.
+claim before train_edits.save(_, version_id, _, _) inside db.change {
+  any versions.lock(_, id) returned version { id == version_id and version.status is :draft }
+}
+
+// An edit is only judged by a window that this transaction has locked.
+claim before reports.follow_edit(_, _, station, _, _) inside db.change {
+  any stations.lock(_, _) returned locked { locked.has(station) }
+}
+
+// A version is only copied while it's locked.
+claim before versions.copy_trains(_, source_id, _) inside db.change {
+  versions.lock(_, source_id) returned _
+}
 
 fn add_routes(edit router: http.Router<Text>) {
   accounts.add_routes(edit router)
