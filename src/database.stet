@@ -2,6 +2,7 @@
 import server/cached
 import server/db
 import server/db_group
+import server/db_rules
 import server/idempotency_sql
 
 pub type Migrations {}
@@ -67,5 +68,59 @@ pub Migrations is db.Schema {
         """,
     ),
     cached.create_table,
+
+    // The database itself keeps a published version's trains as they are, whoever writes to it.
+    db_rules.on_update(
+      "publishing_is_final",
+      "timetable_version",
+      "old.status = 'draft' or new.status = 'published'",
+    ),
+    db_rules.on_insert(
+      "train_added_in_draft",
+      "train",
+      "exists (select 1 from timetable_version where id = new.version_id and status = 'draft')",
+    ),
+    db_rules.on_update(
+      "train_keeps_its_key",
+      "train",
+      "new.version_id = old.version_id and new.number = old.number",
+    ),
+    db_rules.on_delete(
+      "train_removed_in_draft",
+      "train",
+      "exists (select 1 from timetable_version where id = old.version_id and status = 'draft')",
+    ),
+    db_rules.on_update(
+      "call_changed_in_draft",
+      "train_call",
+      """
+          new.version_id = old.version_id
+          and exists (select 1 from timetable_version where id = old.version_id and status = 'draft')
+          """,
+    ),
+    db_rules.on_delete(
+      "call_removed_in_draft",
+      "train_call",
+      "exists (select 1 from timetable_version where id = old.version_id and status = 'draft')",
+    ),
+
+    // This looks once for each statement. db_rules.on_insert would look once for each call, which
+    // makes copying a large version take a quarter longer.
+    db.step(
+      "call_added_in_draft",
+      """
+        create function call_added_in_draft() returns trigger language plpgsql as $$
+        begin
+          if 'published' in (
+            select status from timetable_version where id in (select version_id from added) for share
+          ) then
+            raise exception 'a call was added to a published version';
+          end if;
+          return null;
+        end $$;
+        create trigger call_added_in_draft after insert on train_call
+          referencing new table as added for each statement execute function call_added_in_draft()
+        """,
+    ),
   ]
 }

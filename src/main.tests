@@ -2,6 +2,7 @@
 import csv
 import json
 import keys { FakeKeys }
+import sql
 import tasks
 import server/access_test { Customer }
 import server/db { Schema }
@@ -169,8 +170,11 @@ test "when two planners save one train at once, their calls aren't mixed" {
   })
 }
 
-fn shift(client: TestClient, number: Int, seconds: Int) -> Reply {
-  client.post("/versions/1/trains/{number}/shift", json.object().int("seconds", seconds).finish())
+fn shift(client: TestClient, number: Int, seconds: Int, version: Int = 1) -> Reply {
+  client.post(
+    "/versions/{version}/trains/{number}/shift",
+    json.object().int("seconds", seconds).finish(),
+  )
 }
 
 test "a shift moves all of a train's calls, past midnight and back" {
@@ -325,6 +329,71 @@ test "a copy of a published version is a draft with its own trains and reports" 
   })
 }
 
+// ## Published versions
+
+test "a published train can't be shifted, though its copy can" {
+  with_draft(ann => {
+    for number in [1, 2] { _ = put_train(ann, number, northbound) }
+    _ = ann.post("/versions/1/publish", "")
+    for seconds in [3_600, 0] {
+      refusal = shift(ann, 1, seconds)
+      expect refusal.status() == 409 and refusal.text_at("code") == "published"
+    }
+
+    expect ann.post("/versions", `{"name":"June","copy_of":1}`).int_at("id") == 2
+    expect shift(ann, 1, 3_600, version: 2).text_at("calls.0.arrival") == "23:00:00"
+    expect ann.get("/versions/1/trains/1").body == train_json(northbound)
+    expect pairs(ann, "YRK") == [(1, 2, 0)] and pairs(ann, "YRK", version: 2) == []
+  })
+}
+
+// Sends a statement behind the server's back, and returns true if the database took it.
+fn write_by_hand(statement: Sql) -> Bool {
+  with db.Pool = db.new_pool(), db.Db = test_db.of_scene() {
+    _ = db.execute(db.unchecked(statement)) catch _ { return false }
+  }
+
+  true
+}
+
+// Version 1's train 1 has calls, and its train 2 has none, so no foreign key refuses these.
+const writes_to_version_1: [Sql] = [
+  "insert into train values (1, 3)",
+  "insert into train_call values (1, 1, 3, 'PBO', '1', '09:00', '09:00')",
+  "update train_call set platform = '9' where version_id = 1",
+  "delete from train_call where version_id = 1 and position = 2",
+  "delete from train where version_id = 1 and number = 2",
+]
+
+test "the database takes a write to a draft's trains, but not to a published version's" {
+  (statement, is_published) = (each(writes_to_version_1), each(false, true))
+  with_draft(ann => {
+    _ = put_train(ann, 1, southbound)
+    expect write_by_hand("insert into train values (1, 2)")
+    if is_published { _ = ann.post("/versions/1/publish", "") }
+    expect write_by_hand(statement) == not is_published
+  })
+}
+
+test "the database won't unpublish a version, or move a train or a call into or out of one" {
+  with_draft(ann => {
+    june = add_version(ann, "June")
+    for version in [1, june] { _ = put_train(ann, 1, southbound, version) }
+    expect write_by_hand("insert into train values (1, 2), (2, 3)")
+    _ = ann.post("/versions/1/publish", "")
+
+    expect not write_by_hand("update timetable_version set status = 'draft' where id = 1")
+    expect not write_by_hand("update train set number = 4 where number = 2")
+    expect not write_by_hand("update train set version_id = 2 where number = 2")
+    expect not write_by_hand("update train set version_id = 1 where number = 3")
+    expect not write_by_hand("update train_call set version_id = 1, train = 2 where version_id = 2")
+    expect not write_by_hand("update train_call set version_id = 2, train = 3 where version_id = 1")
+
+    expect ann.post("/versions/1/publish", "").text_at("status") == "published"
+    expect ann.get("/versions/1/trains/1").body == train_json(southbound)
+  })
+}
+
 // ## Stored reports
 
 fn discarded(reply: Reply) -> List<Text> {
@@ -361,9 +430,7 @@ test "a report is kept through edits that are far away, at another station or in
     expect pairs(ann, "YRK") == [(1, 2, 0)]
 
     // This goes behind the server's back, so that a stored report can be told from a fresh one.
-    with db.Pool = db.new_pool(), db.Db = test_db.of_scene() {
-      _ = db.execute(db.unchecked("update train_call set platform = '5' where train = 2"))
-    }
+    expect write_by_hand("update train_call set platform = '5' where train = 2")
 
     expect put_train(ann, 3, ["YRK 4 10:05:00 10:06:00"]).status() == 200
     for number in [4, 5] {
