@@ -508,6 +508,92 @@ test "an edit that's under way doesn't land after the version is published" {
   })
 }
 
+fn copy_version(client: TestClient, source: Int) -> Reply {
+  client.post("/versions", json.object().text("name", "Copy").int("copy_of", source).finish())
+}
+
+// Each train that the version lists, with its calls.
+fn all_trains(client: TestClient, version: Int) -> List<(Int, Text)> {
+  listed = client.get("/versions/{version}/trains")
+  List.filled_by(listed.int_at("items.size"), i => {
+    number = listed.int_at("items.{i}.number")
+    (number, client.get("/versions/{version}/trains/{number}").body)
+  })
+}
+
+// A copy's two statements go in one message, so no slow message can come between them. With this,
+// version 2 stops after its trains are written and before their calls, while the test holds a lock.
+const pause_in_copy: [Sql] = [
+  """
+    create function pause() returns trigger language plpgsql
+    as $$ begin perform pg_advisory_xact_lock(7); return null; end $$
+    """,
+  """
+    create trigger pause after insert on train
+    for each row when (new.version_id = 2) execute function pause()
+    """,
+]
+
+fn hold_the_pause(time: Duration) {
+  with db.Pool = db.new_pool(), db.Db = test_db.of_scene() {
+    db.transaction_no_retry(tx => {
+      _ = tx.execute_and_count(db.unchecked("select pg_advisory_xact_lock(7)"))
+      wait(time)
+    })
+  }
+}
+
+test "an edit waits for a copy that's half done, and the copy has none of it" {
+  kind = each("add", "replace", "shift", "remove")
+  with_draft(ann => {
+    for number in [1, 2] { _ = put_train(ann, number, northbound) }
+    before = all_trains(ann, 1)
+    for statement in pause_in_copy { expect write_by_hand(statement) }
+
+    started = Clock.now()
+    _ = tasks.map_index(3, i => {
+      if i == 0 {
+        hold_the_pause(2s)
+      } else if i == 1 {
+        wait(500ms)
+        expect copy_version(ann, 1).int_at("id") == 2
+      } else {
+        wait(1s)
+        reply = match kind {
+          "add" => put_train(ann, 3, southbound)
+          "replace" => put_train(ann, 2, southbound)
+          "shift" => shift(ann, 2, 60)
+          else => ann.delete("/versions/1/trains/2")
+        }
+
+        expect reply.status() == 200 and Clock.now() - started >= 2s
+      }
+    })
+
+    expect all_trains(ann, 2) == before and all_trains(ann, 1) != before
+  })
+}
+
+test "a copy has all or none of an edit that's under way" {
+  set_time_limit(5m)
+  with_draft(ann => {
+    _ = put_train(ann, 1, northbound)
+    replies = simulate(only: [:slow], () => tasks.map_index(2, i => {
+      if i == 0 { return put_train(ann, 1, southbound) }
+      wait(100ms)
+      copy_version(ann, 1)
+    }))
+
+    wait(1m)
+    if ann.get("/versions").int_at("items.size") == 2 {
+      copied = all_trains(ann, 2)
+      expect copied == [(1, train_json(northbound))] or copied == all_trains(ann, 1)
+    } else {
+      expect replies[1].end is not :status(201)
+    }
+  })
+}
+
 test "whatever fails during an edit, the train is whole and its reports follow it" {
   set_time_limit(10m)
   with_draft(ann => {
