@@ -8,6 +8,7 @@ import server/access_test { Customer }
 import server/db { Schema }
 import server/scenarios { Reply, TestClient, anonymous, as_user, kill, start, wait }
 import server/test_db
+import ./model { time_text }
 
 with scenarios
 
@@ -201,11 +202,6 @@ fn long_train(size: Size, start: Int) -> List<Text> {
   })
 }
 
-fn time_text(seconds: Int) -> Text {
-  parts = [seconds.floor_mod(86_400) / 3600, seconds.floor_mod(3600) / 60, seconds.floor_mod(60)]
-  parts.map(part => part.zero_pad(2)).join(":")
-}
-
 test "a long train keeps its calls in order as it's shifted, cut short and extended" {
   with_draft(ann => {
     for size in [12, 200, 9, 101] {
@@ -283,8 +279,8 @@ test "a report has its own station's and version's pairs, in order of train numb
   })
 }
 
-fn download(client: TestClient, code: Str) -> Reply {
-  client.get("/versions/1/stations/{code}/conflicts.csv")
+fn download(client: TestClient, code: Str, version: Int = 1) -> Reply {
+  client.get("/versions/{version}/stations/{code}/conflicts.csv")
 }
 
 test "a report downloads as a spreadsheet, with a row for each conflict" {
@@ -650,117 +646,103 @@ test "a stranger can't read or change anything" {
 }
 
 // ## The server against a model
-// The model is written from the spec, and shares no code with the server. It counts in whole
-// minutes, of which it uses a few on each side of midnight, so that calls often meet.
 
-table ModelStation | code: Str {
-  kings_cross      | "KGX"
-  york             | "YRK"
+// What the server should have. A version's id is its place in the list, from 1.
+type Expected {
+  versions: List<model.Version> = [model.Version {}],
+  windows: List<Int> = [240, 240],
 }
 
-type Minute = Int where -6 <= it <= 6
-type Minutes = Int where 1 <= it <= 4
-type Number = Int where 8 <= it <= 10
+fn Expected.id(self, pick: model.Pick) -> Int { pick % @versions.size + 1 }
 
-data ModelCall { station: ModelStation, is_platform_1: Bool, arrival: Int, departure: Int }
-data NewCall { station: ModelStation, is_platform_1: Bool, arrival: Minute, dwell: Minutes }
-
-type Action =
-  | put(Number, NewCall, NewCall?)
-  | shift(Number, Minute)
-  | remove(Number)
-  | set_window(ModelStation, Minutes)
-
-type Actions = List<Action> where 6 <= it.size <= 14
-
-fn NewCall.model(self) -> ModelCall {
-  ModelCall {
-    station: @station,
-    is_platform_1: @is_platform_1,
-    arrival: @arrival,
-    departure: @arrival + @dwell - 1,
+// Checks the reply to an edit that should leave the train with `calls`, which is none if it needs
+// a train that isn't there.
+fn Expected.check_edit(edit self, reply: Reply, id: Int, number: Int, calls: List<model.Call>?) {
+  edit version = @versions[id - 1]
+  if version.is_published {
+    expect reply.status() == 409
+  } else if calls is some(wanted) {
+    expect reply.status() == 200 and reply.json_at("calls") == model.calls_json(wanted)
+    expect discarded(reply) == version.save(number, wanted, @windows)
+  } else {
+    expect reply.status() == 404
   }
 }
 
-fn clock_text(minute: Int) -> Text {
-  "{(minute.floor_mod(1440) / 60).zero_pad(2)}:{minute.floor_mod(60).zero_pad(2)}:00"
-}
+fn Expected.act(edit self, client: TestClient, action: model.Action) {
+  match action {
+    :put(pick, number, new) => {
+      (id, calls) = (@id(pick), new.map(call => call.call()))
+      body = "\{\"calls\":{model.calls_json(calls)}}"
+      @check_edit(client.put("/versions/{id}/trains/{number}", body), id, number, calls)
+    }
+    :shift(pick, number, offset) => {
+      (id, seconds) = (@id(pick), offset.seconds())
+      moved = @versions[id - 1].trains.get(number).map(calls => {
+        calls.map(call => model.Call { ..call, arrival: call.arrival + seconds })
+      })
 
-fn ModelCall.words(self) -> Text {
-  "{@station.code} {if @is_platform_1 { 1 } else { 2 }} {clock_text(@arrival)} {clock_text(@departure)}"
-}
-
-fn minutes_apart(a: ModelCall, b: ModelCall) -> Int {
-  var least = 1440
-  for s in a.arrival..=a.departure {
-    for t in b.arrival..=b.departure {
-      least = min(least, min((s - t).floor_mod(1440), (t - s).floor_mod(1440)))
+      @check_edit(shift(client, number, seconds, id), id, number, moved)
+    }
+    :remove(pick, number) => {
+      id = @id(pick)
+      left = @versions[id - 1].trains.get(number).map(_ => List<model.Call>())
+      @check_edit(client.delete("/versions/{id}/trains/{number}"), id, number, left)
+    }
+    :set_window(station, length) => {
+      @windows[station] = length.as_window()
+      expect put_station(client, model.stations[station], @windows[station]).status() == 204
+    }
+    :add_version(none) => {
+      @versions.push(model.Version {})
+      expect add_version(client, "Empty") == @versions.size
+    }
+    :add_version(some(pick)) => {
+      id = @id(pick)
+      @versions.push(model.Version { trains: @versions[id - 1].trains })
+      expect copy_version(client, id).int_at("id") == @versions.size
+    }
+    :publish(pick) => {
+      id = @id(pick)
+      @versions[id - 1].is_published = true
+      expect client.post("/versions/{id}/publish", "").status() == 200
     }
   }
-
-  least
 }
 
-fn model_pairs(
-  trains: Map<Int, List<ModelCall>>,
-  station: ModelStation,
-  window: Int,
-) -> List<(Int, Int, Int)> {
-  var calls = List<(Int, ModelCall)>(), found = List<(Int, Int, Int)>()
-  for number in trains.keys().sorted() {
-    for call in trains[number] {
-      if call.station == station { calls.push((number, call)) }
+// Reading each report also stores it, for the next action to keep or discard.
+fn Expected.compare(self, client: TestClient) {
+  for index, version in @versions {
+    id = index + 1
+    expect all_trains(client, id) == version.trains.keys().sorted().map(number => {
+      (number, "\{\"calls\":{model.calls_json(version.trains[number])}}")
+    })
+
+    for i, code in model.stations {
+      expect report(client, code, id).body == version.report_json(id, code, @windows[i])
+      rows = csv.rows(download(client, code, id).body, ',')
+      expect rows[1..].map(cells => cells.join(",")) == version.report_lines(code, @windows[i])
     }
   }
-
-  for i, (a_number, a) in calls {
-    for (b_number, b) in calls[i + 1..] {
-      if a.is_platform_1 == b.is_platform_1 and minutes_apart(a, b) < window {
-        found.push((a_number, b_number, minutes_apart(a, b) * 60))
-      }
-    }
-  }
-
-  found
 }
 
-test "after any edits, each report is the one that a plain model computes" (actions: Actions) {
-  set_time_limit(5m)
+type Actions = List<model.Action> where 6 <= it.size <= 14
+
+test "after any edits, the trains, reports and discards are those of a plain model" (
+  trains: [model.NewCalls; 3],
+  actions: Actions,
+) {
+  set_time_limit(10m)
   with_draft(ann => {
-    var trains = Map<Int, List<ModelCall>>(), windows = [4, 4]
-    for action in actions {
-      match action {
-        :put(number, first, second) => {
-          var calls: List<ModelCall> = [first.model()]
-          if second is some(call) { calls.push(call.model()) }
-          words = calls.map(call => call.words())
-          expect put_train(ann, number, words.map(text => text[..])).status() == 200
-          trains[number] = calls
-        }
-        :shift(number, minutes) => {
-          expect shift(ann, number, minutes * 60).status()
-            == if trains.has(number) { 200 } else { 404 }
-          if edit trains.get(number) is some(calls) {
-            for edit call in calls {
-              call.arrival += minutes
-              call.departure += minutes
-            }
-          }
-        }
-        :remove(number) => {
-          status = if trains.swap_remove(number) is none { 404 } else { 200 }
-          expect ann.delete("/versions/1/trains/{number}").status() == status
-        }
-        :set_window(station, minutes) => {
-          expect put_station(ann, station.code, minutes * 60).status() == 204
-          windows[Int(station)] = minutes
-        }
-      }
+    // It starts with two drafts that have trains, so that few edits are refused.
+    var expected = Expected {}
+    for i, calls in trains { expected.act(ann, :put(0, 8 + i, calls)) }
+    expected.act(ann, :add_version(some(0)))
+    expected.compare(ann)
 
-      // Reading each report also stores it, for the next action to keep or discard.
-      for station in ModelStation.all {
-        expect pairs(ann, station.code) == model_pairs(trains, station, windows[Int(station)])
-      }
+    for action in actions {
+      expected.act(ann, action)
+      expected.compare(ann)
     }
   })
 }

@@ -1,0 +1,172 @@
+// A plain model of the register, for main.tests to compare the server with. It's written from the
+// spec, and shares no code with the server.
+
+const day = 86_400
+
+pub const stations: [Str] = ["KGX", "YRK"]
+
+// ## What a planner may do
+// Most times are a whole minute near midnight, give or take a second, so that calls often meet and
+// are often just inside or just outside a window.
+
+pub type Nudge = Int where -1 <= it <= 1
+pub type Minute = Int where -6 <= it <= 6
+pub type Minutes = Int where 0 <= it <= 4
+pub type Second = Int where 0 <= it < day
+
+pub type Offset = near_midnight(Minute, Nudge) | on_the_minute(Minute) | anywhere(Second)
+pub type Length = minutes(Minutes) | about(Minutes, Nudge) | nearly_a_day(Minutes) | of(Second)
+
+pub fn Offset.seconds(self) -> Int {
+  match self {
+    :near_midnight(minute, nudge) => minute * 60 + nudge
+    :on_the_minute(minute) => minute * 60
+    :anywhere(second) => second
+  }
+}
+
+// This is under a day.
+fn Length.seconds(self) -> Int {
+  match self {
+    :minutes(minutes) => minutes * 60
+    :about(minutes, nudge) => (minutes * 60 + nudge).abs()
+    :nearly_a_day(minutes) => day - 1 - minutes * 60
+    :of(seconds) => seconds
+  }
+}
+
+pub fn Length.as_window(self) -> Int {
+  if @seconds() == 0 { day } else { @seconds() }
+}
+
+pub type Station = Int where 0 <= it <= 1
+pub type Number = Int where 8 <= it <= 10
+
+// This picks one of the versions that there are by then.
+pub type Pick = Int where 0 <= it <= 5
+
+pub data NewCall { station: Station, is_platform_1: Bool, arrival: Offset, dwell: Length }
+pub type NewCalls = List<NewCall> where 1 <= it.size <= 3
+
+pub type Action =
+  | put(Pick, Number, NewCalls)
+  | shift(Pick, Number, Offset)
+  | remove(Pick, Number)
+  | set_window(Station, Length)
+  | add_version(Pick?)
+  | publish(Pick)
+
+// ## Calls
+
+pub data Call { station: Text, platform: Int, arrival: Int, dwell: Int }
+
+pub fn NewCall.call(self) -> Call {
+  Call {
+    station: stations[@station],
+    platform: if @is_platform_1 { 1 } else { 2 },
+    arrival: @arrival.seconds(),
+    dwell: @dwell.seconds(),
+  }
+}
+
+pub fn time_text(seconds: Int) -> Text {
+  parts = [seconds.floor_mod(day) / 3600, seconds.floor_mod(3600) / 60, seconds.floor_mod(60)]
+  parts.map(part => part.zero_pad(2)).join(":")
+}
+
+fn Call.arrives(self) -> Text { time_text(@arrival) }
+fn Call.departs(self) -> Text { time_text(@arrival + @dwell) }
+
+fn Call.json_members(self) -> Text {
+  "\"platform\":\"{@platform}\",\"arrival\":\"{@arrives()}\",\"departure\":\"{@departs()}\""
+}
+
+pub fn calls_json(calls: [Call]) -> Text {
+  "[{calls.map(call => "\{\"station\":\"{call.station}\",{call.json_members()}}").join(",")}]"
+}
+
+// The timetable repeats, so this lays `b` out on yesterday, today and tomorrow, and measures along
+// a straight line.
+fn seconds_apart(a: Call, b: Call) -> Int {
+  var least = day
+  for days in -1..=1 {
+    (a_start, b_start) = (a.arrival.floor_mod(day), b.arrival.floor_mod(day) + days * day)
+    gap = max(b_start - (a_start + a.dwell), a_start - (b_start + b.dwell))
+    least = min(least, max(gap, 0))
+  }
+
+  least
+}
+
+// ## Versions and their reports
+
+data Visit { train: Int, position: Int, call: Call }
+
+fn Visit.json(self) -> Text {
+  "\{\"train\":{@train},\"position\":{@position},{@call.json_members()}}"
+}
+
+fn Visit.cells(self) -> Text { "{@train},{@position},{@call.arrives()},{@call.departs()}" }
+
+pub data Version { is_published: Bool = false, trains: Map<Int, List<Call>> = Map() }
+
+fn Version.visits(self, station: Str) -> List<Visit> {
+  var visits = List<Visit>()
+  for train in @trains.keys().sorted() {
+    for index, call in @trains[train] {
+      if call.station == station { visits.push(Visit { train, position: index + 1, call }) }
+    }
+  }
+
+  visits
+}
+
+// Every pair of the station's calls that are within the window, on whatever platforms.
+fn Version.near_pairs(self, station: Str, window: Int) -> List<(Visit, Visit)> {
+  visits = @visits(station)
+  var pairs = List<(Visit, Visit)>()
+  for i, a in visits {
+    for b in visits[i + 1..] {
+      if seconds_apart(a.call, b.call) < window { pairs.push((a, b)) }
+    }
+  }
+
+  pairs
+}
+
+fn Version.conflicts(self, station: Str, window: Int) -> List<(Visit, Visit)> {
+  @near_pairs(station, window).filter(((a, b)) => a.call.platform == b.call.platform)
+}
+
+pub fn Version.report_json(self, id: Int, station: Str, window: Int) -> Text {
+  conflicts = @conflicts(station, window).map(((a, b)) => {
+    distance = seconds_apart(a.call, b.call)
+    "\{\"first\":{a.json()},\"second\":{b.json()},\"distance_seconds\":{distance}}"
+  })
+
+  "\{\"version_id\":{id},\"station\":\"{station}\",\"clearance_seconds\":{window},"
+    + "\"conflicts\":[{conflicts.join(",")}]}"
+}
+
+// The spreadsheet's lines, after its headings.
+pub fn Version.report_lines(self, station: Str, window: Int) -> List<Text> {
+  @conflicts(station, window).map(((a, b)) => {
+    distance = seconds_apart(a.call, b.call)
+    "{station},{a.call.platform},{a.cells()},{b.cells()},{distance},{window}"
+  })
+}
+
+// Gives a train these calls, or removes it if there are none. Returns the stations whose reports
+// that has to discard.
+pub fn Version.save(edit self, train: Int, calls: [Call], windows: [Int]) -> List<Text> {
+  before = copy self
+  if calls.is_empty() { _ = @trains.swap_remove(train) } else { @trains[train] = copy calls }
+
+  var discarded = List<Text>()
+  for i, station in stations {
+    pairs = before.near_pairs(station, windows[i]) + @near_pairs(station, windows[i])
+    if pairs.any(((a, b)) => a.train == train or b.train == train) { discarded.push(station) }
+  }
+
+  discarded
+}
