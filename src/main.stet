@@ -46,6 +46,11 @@ claim before versions.copy_trains(_, source_id, _) inside db.change {
 }
 
 fn add_routes(edit router: http.Router<Text>) {
+  // Only the health check is open to strangers.
+  claim before http.Router.adds(_, route, _) {
+    route.entry is :credential | :staff or route.text == "GET /healthz"
+  }
+
   accounts.add_routes(edit router)
   stations.add_routes(edit router)
   versions.add_routes(edit router)
