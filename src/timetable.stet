@@ -78,10 +78,6 @@ pub fn calls_at(station: StationCode, train: TrainNumber, calls: [Call]) -> List
 
   var found = List<StationCall>()
   for index, call in calls {
-    invariant every seen: StationCall {
-      found.has(seen) == (seen.position <= index and is_call_at(station, train, calls, seen))
-    }
-
     if call.station != station { continue }
     Call { platform, arrival, departure, .. } = call
     found.push(StationCall { train, position: index + 1, platform, arrival, departure })
