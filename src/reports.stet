@@ -81,6 +81,11 @@ ReportOf is cached.Question<Text> {
 
 // Returns the stored report, or computes and stores it.
 pub fn get(edit tx: Tx, version_id: Int, station: StationCode) -> Report {
+  // It's stored under the owner that `follow_edit` forgets.
+  claim before cached.get<ReportOf, Text>(_, owner, asked) {
+    asked == ReportOf { version_id, station } and owner == asked.owner()
+  }
+
   question = ReportOf { version_id, station }
   cached.get(edit tx, question.owner(), question)
 }

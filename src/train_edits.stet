@@ -93,6 +93,12 @@ pub fn apply(
   number: TrainNumber,
   change: pure fn([Call]) -> List<Call> fails error.Error,
 ) -> Edited {
+  // It saves this train and no other, and the reply has what was saved.
+  claim before save(_, version, train, _) { version == version_id and train == number }
+  claim if succeeds {
+    any save(_, _, _, _) returned saved { result.calls == saved.after }
+  }
+
   // The reports follow whatever was saved.
   claim if succeeds {
     after save(_, version, train, _) returned saved {
@@ -124,7 +130,7 @@ fn save(
     Train {},
     Train.tables,
     Train.is_whole,
-    train => { train.change_calls(change) },
+    train => train.change_calls(change),
   )
 
   Saved { before, after: stored.calls_in_order() }
