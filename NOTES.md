@@ -13,6 +13,7 @@
 4. The report that I read or download is the one that would be computed afresh, whoever has just edited a train or changed a window.
 5. An edit changes a train and all of its calls together, or not at all, and changes no other train or version.
 6. A published version's trains never change.
+7. A copy has its source's trains as they were at one moment, and never part of an edit.
 
 ## Other rules
 - A call holds its platform from its arrival to its departure, both included. If the departure is the earlier time of day, the train stands over midnight.
@@ -22,5 +23,5 @@
 - If two planners save one train, the later save replaces the earlier. Shifts add up.
 - A station's window applies to published versions too, so changing it changes their reports. It discards every stored report.
 - Stored reports are in each server's memory, for up to a day. A write to the tables by any other program doesn't discard them, so restart the servers after one.
-- Publishing can't be undone, and several versions may be published. Versions and stations are never deleted.
+- Publishing can't be undone, and several versions may be published. A published version's trains can't be corrected by hand in the database either. Versions and stations are never deleted.
 - A version's edits take turns, and wait while it's being copied.

@@ -50,14 +50,30 @@ An edit replies with the train's `calls`, and the stations in `discarded_reports
 
 ## What's proved
 
+**Reports**
 - The distance between two calls is that of the closest two seconds for which they hold their platforms. It's the same wherever on the clock they're moved together, so midnight makes no difference.
-- Given a station's calls and window, a computed report has every pair on one platform that's closer than the window, and no other. Each is there once, with its distance, in order of train number. Two trains that are on one platform in the same second are always in it.
-- Given a train's old and new calls at a station and the others there, the decision is to discard exactly when an old or a new call is within the window of another call. When it's to keep the report, that equals the one that would be computed afresh.
-- A shifted time has moved by just that many seconds, modulo one day.
+- Given the calls and the window that were loaded for it, a computed report has every pair on one platform that's closer than the window, and no other. Each is there once, with its distance, in order of train number. Two trains that are on one platform in the same second are always in it. It's refused for its size only if it would have over 50,000 conflicts.
 
-## What's only tested, or checked at run time
+**Edits**
+- An edit starts from the train's loaded calls in order of position, and hands back the new ones at positions 1, 2 and so on, with none lost, repeated or reordered.
+- Shifting a train's calls moves both times of every one by just that many seconds, modulo one day, and changes nothing else. The opposite shift undoes it.
+- A saved edit is judged at every station of the train's old and new calls. Given those old calls and the station's calls after the edit, the cache is told to discard the report exactly when an old or a new call is within the window of another. When it isn't, the old report equals the one that would be computed afresh.
 
-- Loading the right calls for those functions, acting on the decision to discard, discarding at a change of window, and writing a report as JSON or CSV. The server is compared with a plain model over generated edits.
-- That reports follow edits which race with each other or with a change of window, on one server or two, and that an edit is all or nothing through crashes and lost replies.
-- That a published version's trains don't change, who may call each route, and the limits above.
-- That a station's calls were loaded in order is checked whenever a report is computed.
+**Every route, including any that's added later**
+- A train is only saved after the same transaction has locked its version and found it to be a draft. An edit is only judged by a window that it has locked, and a version is only copied after it has been locked.
+- The app's own code only writes to the database in the six functions that src/main.stet lists.
+- Each route but the health check asks for a caller who is signed in.
+
+**Where the proofs stop.** They know which functions are called and with what, but not what a SQL statement or a library does. So they take it that the queries load the right rows, that the locks hold, that db_group stores the calls that it's handed, and that the cache forgets what it's told to. The discard rule also takes it that only the edited train changed, and that its stored positions had no gaps.
+
+## What's checked at run time
+
+- Postgres refuses any insert, update or delete of a published version's trains or calls, and refuses to make it a draft again, whichever program asks.
+- A train that's saved has its calls at positions 1, 2 and so on, and reads back as it was written.
+- A station's calls were loaded in order, whenever a report is computed.
+
+## What's only tested
+
+- The SQL, the cache, copying a version, discarding at a change of window, what each route passes to the proved functions, and the replies. The server is compared with a plain model over generated edits, copies, publishings and windows, with times to the second and stays of up to a day. That compares every version's trains, its reports as JSON and CSV, and each edit's `discarded_reports`.
+- That reports follow edits which race with each other or with a change of window, on one server or two. That an edit doesn't land after its version is published, that a copy has all or none of an edit, and that an edit is all or nothing through crashes and lost replies.
+- Signing in, which routes are for staff alone, and the other limits above.
