@@ -530,14 +530,20 @@ const pause_in_copy: [Sql] = [
     """,
 ]
 
-fn hold_the_pause(time: Duration) {
+// Keeps the locks that `statement` takes. It's sent each second, since an idle transaction is
+// ended.
+fn hold(statement: Sql, time: Duration) {
   with db.Pool = db.new_pool(), db.Db = test_db.of_scene() {
     db.transaction_no_retry(tx => {
-      _ = tx.execute_and_count(db.unchecked("select pg_advisory_xact_lock(7)"))
-      wait(time)
+      for _ in 0..time.seconds() {
+        _ = tx.execute_and_count(db.unchecked(statement))
+        wait(1s)
+      }
     })
   }
 }
+
+fn hold_the_pause(time: Duration) { hold("select pg_advisory_xact_lock(7)", time) }
 
 test "an edit waits for a copy that's half done, and the copy has none of it" {
   kind = each("add", "replace", "shift", "remove")
@@ -567,6 +573,32 @@ test "an edit waits for a copy that's half done, and the copy has none of it" {
     })
 
     expect all_trains(ann, 2) == before and all_trains(ann, 1) != before
+  })
+}
+
+test "edits that wait for a copy don't hold up another version's reports" {
+  with_draft(ann => {
+    bo = add_planner("bo")
+    _ = put_train(ann, 1, northbound)
+    for statement in pause_in_copy { expect write_by_hand(statement) }
+
+    _ = tasks.map_index(23, i => {
+      if i == 0 {
+        hold_the_pause(10s)
+      } else if i == 1 {
+        wait(500ms)
+        expect copy_version(ann, 1).int_at("id") == 2
+      } else if i == 2 {
+        wait(1s)
+        june = add_version(bo, "June")
+        wait(2s)
+        asked = Clock.now()
+        expect report(bo, "YRK", june).status() == 200 and Clock.now() - asked < 1s
+      } else {
+        wait(2s)
+        expect put_train(ann, i, southbound).status() == 200
+      }
+    })
   })
 }
 
