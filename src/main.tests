@@ -639,6 +639,66 @@ test "whatever fails during an edit, the train is whole and its reports follow i
   })
 }
 
+// ## Writes that have to wait
+
+type Write = put | shift | remove | publish | copy_one | copy_many | window | token
+
+// Sends the `i`th of many such writes. Each spells version 1 in its own way.
+fn Write.send(self, client: TestClient, i: Int) -> Reply {
+  version = "/versions/{"0".repeat(i)}1"
+  match self {
+    :put => client.put("{version}/trains/{i}", train_json(northbound))
+    :shift => client.post("{version}/trains/{i}/shift", `{"seconds":60}`)
+    :remove => client.delete("{version}/trains/{i}")
+    :publish => client.post("{version}/publish", "")
+    :copy_one => copy_version(client, 1)
+    :copy_many => copy_version(client, i + 1)
+    :window => put_station(client, "S{i}", 60)
+    :token => admin().post("/accounts/1/token", "")
+  }
+}
+
+// This is more than the server has connections to the database.
+const crowd = 20
+
+const lock_what_the_crowd_needs: Sql = """
+  select 1 from timetable_version, station, account
+  where timetable_version.id <= 20 and code like 'S%' and account.id = 1 for update
+  """
+
+test "however many writes wait for a lock, they all finish and other planners carry on" {
+  write = each(Write.all)
+  with_draft(ann => {
+    for i in 0..crowd {
+      _ = put_station(ann, "S{i}", 240)
+      _ = put_train(ann, i, southbound)
+      _ = add_version(ann, "Another")
+    }
+
+    (bo, unlocked) = (add_planner("bo"), crowd + 1)
+    _ = tasks.all(
+      () => hold(lock_what_the_crowd_needs, 10s),
+      () => {
+        wait(1s)
+        expect tasks.map_index(crowd, i => write.send(ann, i).status()).all(status => status < 300)
+      },
+      () => {
+        wait(3s)
+        asked = Clock.now()
+        expect report(bo, "YRK", unlocked).status() == 200
+        expect add_version(bo, "June") > unlocked
+
+        // An edit may have to wait for a change of window.
+        if write != :window {
+          expect put_train(bo, 1, southbound, unlocked).status() == 200
+        }
+
+        expect Clock.now() - asked < 1s
+      },
+    )
+  })
+}
+
 // ## Access
 
 fn set_up_planner(name: Str) -> Customer {
