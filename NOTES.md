@@ -14,6 +14,7 @@
 5. An edit changes a train and all of its calls together, or not at all, and changes no other train or version.
 6. A published version's trains never change.
 7. A copy has its source's trains as they were at one moment, and never part of an edit.
+8. However many writes are waiting for one version or for a copy, I can still read reports and edit other versions.
 
 ## Other rules
 - A call holds its platform from its arrival to its departure, both included. If the departure is the earlier time of day, the train stands over midnight.
@@ -24,4 +25,4 @@
 - A station's window applies to published versions too, so changing it changes their reports. It discards every stored report.
 - Stored reports are in each server's memory, for up to a day. A write to the tables by any other program doesn't discard them, so restart the servers after one.
 - Publishing can't be undone, and several versions may be published. A published version's trains can't be corrected by hand in the database either. Versions and stations are never deleted.
-- A version's edits take turns, and wait while it's being copied.
+- A version's edits take turns, and wait while it's being copied. Each server makes up to four copies at once. A write that has waited 30 seconds gets 503 and isn't saved, but a copy that has begun has 5 minutes.

@@ -699,6 +699,61 @@ test "however many writes wait for a lock, they all finish and other planners ca
   })
 }
 
+test "a write that waits for 30 s is refused and isn't saved, unless it's a copy that has begun" {
+  with_draft(ann => {
+    (_, edits, copies) = tasks.all(
+      () => hold("select 1 from timetable_version for update", 50s),
+      () => {
+        wait(1s)
+        tasks.map_index(5, i => put_train(ann, i, southbound).status())
+      },
+      () => {
+        wait(1s)
+        tasks.map_index(5, _ => copy_version(ann, 1).status())
+      },
+    )
+
+    expect edits == [503, 503, 503, 503, 503] and copies.sorted() == [201, 201, 201, 201, 503]
+    expect all_trains(ann, 1) == [] and ann.get("/versions").int_at("items.size") == 5
+    expect put_train(ann, 1, southbound).status() == 200
+  })
+}
+
+// One server's edits to a version queue, so here the test plays a second server.
+test "an edit waits for another server's edit to its version, and is judged by what that saved" {
+  with_draft(ann => {
+    (_, reply) = tasks.all(
+      () => with db.Pool = db.new_pool(), db.Db = test_db.of_scene() {
+        db.transaction_no_retry(tx => {
+          tx.execute(db.unchecked("select 1 from timetable_version for share"))
+          tx.execute(db.unchecked("insert into train values (1, 1)"))
+          _ = tx.execute_and_count(
+            db.unchecked("insert into train_call values (1, 1, 1, 'YRK', '4', '23:55', '23:58')")
+          )
+          wait(2s)
+        })
+      },
+      () => {
+        wait(1s)
+        put_train(ann, 2, ["YRK 4 00:01:00 00:03:00"])
+      },
+    )
+
+    expect discarded(reply) == ["YRK"]
+  })
+}
+
+test "a write that's too large, or has no route, is refused as usual" {
+  with_draft(ann => {
+    large = train_json(southbound) + " ".repeat(65_536)
+    expect ann.put("/versions/1/trains/1", large).status() == 413
+    expect anonymous().put("/versions/1/trains/1", large).status() == 401
+    expect ann.put("/versions/one/trains/1", train_json(southbound)).status() == 404
+    expect ann.post("/versions/1/trains/1", "").status() == 405
+    expect ann.post("/versions", "\{").status() == 400
+  })
+}
+
 // ## Access
 
 fn set_up_planner(name: Str) -> Customer {

@@ -27,6 +27,12 @@ data Version is Json, Row { id: Id<Versions>, name: Text, status: Status }
 type Name = Text where 1 <= it.char_count() <= 200
 data NewVersion is Json { name: Name, copy_of: Int? = none }
 
+// Returns true if `POST /versions` with this body would copy a version, which can take long.
+pub fn asks_for_copy(body: [u8]) -> Bool {
+  new = json.decode<NewVersion>(body) catch _ { return false }
+  new.copy_of is not none
+}
+
 fn add_version(_: SignedIn<Text>, edit tx: Tx, new: NewVersion) -> Created<Version> {
   // The source is locked, so that no edit comes between copying its trains and their calls.
   if new.copy_of is some(source_id) { _ = lock(edit tx, source_id) }
