@@ -719,6 +719,43 @@ test "a write that waits for 30 s is refused and isn't saved, unless it's a copy
   })
 }
 
+// With this, an edit to version N stops as it commits, while the test holds lock N.
+const pause_in_edit: [Sql] = [
+  """
+    create function pause() returns trigger language plpgsql
+    as $$ begin perform pg_advisory_xact_lock(old.version_id); return null; end $$
+    """,
+  """
+    create constraint trigger pause after update or delete on train_call
+    initially deferred for each row execute function pause()
+    """,
+]
+
+test "a window can be changed while two versions are edited without a break" {
+  with_draft(ann => {
+    for version in [1, add_version(ann, "June")] { _ = put_train(ann, 1, southbound, version) }
+    for statement in pause_in_edit { expect write_by_hand(statement) }
+
+    _ = tasks.all(
+      () => hold("select pg_advisory_xact_lock(1)", 5s),
+      () => hold("select pg_advisory_xact_lock(2)", 20s),
+      () => {
+        wait(1s)
+        expect shift(ann, 1, 60).status() == 200
+      },
+      () => {
+        wait(2s)
+        asked = Clock.now()
+        expect put_station(ann, "YRK", 60).status() == 204 and Clock.now() - asked < 5s
+      },
+      () => {
+        wait(3s)
+        expect shift(ann, 1, 60, version: 2).status() == 200
+      },
+    )
+  })
+}
+
 // One server's edits to a version queue, so here the test plays a second server.
 test "an edit waits for another server's edit to its version, and is judged by what that saved" {
   with_draft(ann => {
