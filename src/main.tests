@@ -719,11 +719,11 @@ test "a write that waits for 30 s is refused and isn't saved, unless it's a copy
   })
 }
 
-// With this, an edit to version N stops as it commits, while the test holds lock N.
+// With this, an edit to train N stops as it commits, while the test holds lock N.
 const pause_in_edit: [Sql] = [
   """
     create function pause() returns trigger language plpgsql
-    as $$ begin perform pg_advisory_xact_lock(old.version_id); return null; end $$
+    as $$ begin perform pg_advisory_xact_lock(old.train); return null; end $$
     """,
   """
     create constraint trigger pause after update or delete on train_call
@@ -731,9 +731,13 @@ const pause_in_edit: [Sql] = [
     """,
 ]
 
-test "a window can be changed while two versions are edited without a break" {
+// Otherwise a stream of edits could keep it waiting for ever.
+test "a write that's waiting for an edit isn't overtaken by a later edit, in any version" {
+  (write, later_version) = (each(Write.all), each(1, 2))
   with_draft(ann => {
-    for version in [1, add_version(ann, "June")] { _ = put_train(ann, 1, southbound, version) }
+    _ = put_station(ann, "S0", 240)
+    for number in 0..3 { _ = put_train(ann, number, ["S0 4 10:00:00 10:01:00"]) }
+    _ = copy_version(ann, 1)
     for statement in pause_in_edit { expect write_by_hand(statement) }
 
     _ = tasks.all(
@@ -746,11 +750,12 @@ test "a window can be changed while two versions are edited without a break" {
       () => {
         wait(2s)
         asked = Clock.now()
-        expect put_station(ann, "YRK", 60).status() == 204 and Clock.now() - asked < 5s
+        expect write.send(ann, 0).status() < 300 and Clock.now() - asked < 5s
       },
       () => {
         wait(3s)
-        expect shift(ann, 1, 60, version: 2).status() == 200
+        is_published = write == :publish and later_version == 1
+        expect shift(ann, 2, 60, later_version).status() == if is_published { 409 } else { 200 }
       },
     )
   })
