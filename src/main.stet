@@ -8,7 +8,6 @@ import system
 import server/config
 import server/db { Db, Tx }
 import server/http
-import server/slots { SlotTable, Slots }
 import ./access { Role }
 import ./accounts
 import ./database
@@ -85,7 +84,7 @@ fn main() {
   // Up to four cores serve requests. They share what's created above, and the database's
   // connections. Each has its own copy of anything that's created inside this call
   // (`stet doc SERVICE.cores`).
-  with Slots = SlotTable.new() {
+  with write_queues.Queues = write_queues.OpenQueues.new() {
     cores.each(config.core_count(port), _ => {
       with Db = opened {
         http.serve(

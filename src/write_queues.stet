@@ -3,12 +3,13 @@
 //
 // Each server has its own queues, so it's still the database's locks that keep the rules.
 import error
+import semaphore { Semaphore }
+import tasks
 import server/http { Order }
-import server/slots
 import ./versions
 
 // Writes that may wait for the same lock are in the same queue.
-data Queue { name: Text, at_once: Int = 1 }
+data Queue { name: Text, at_once: Size = 1 }
 
 // `values` is what the path has for each name in the route's pattern.
 fn queue_for(pattern: Str, values: [(Str, Str)], body: [u8]) -> Queue {
@@ -20,6 +21,21 @@ fn queue_for(pattern: Str, values: [(Str, Str)], body: [u8]) -> Queue {
   } else {
     Queue { name: pattern }
   }
+}
+
+// The queues that are in use, by name. Unlike server/slots, a semaphore keeps the order of arrival,
+// so that an earlier save doesn't replace a later one.
+pub type OpenQueues { by_name: Map<Text, Semaphore> }
+pub locked port Queues = OpenQueues { handle }
+
+pub fn OpenQueues.new() -> OpenQueues { OpenQueues { by_name: Map() } }
+
+fn OpenQueues.handle(edit self, queue: Queue, request: semaphore.Request) -> semaphore.Response
+    uses tasks {
+  edit permits = @by_name.get_or_insert_by(queue.name, () => Semaphore.new(queue.at_once))
+  response = permits.handle(request)
+  if permits.is_idle() { _ = @by_name.swap_remove(queue.name) }
+  response
 }
 
 // The usual order of a request, with that wait before every route that writes.
@@ -36,7 +52,11 @@ pub InTurn is Order<Text> {
     queue = queue_for(arrived.pattern(route), arrived.values(route), arrived.body())
 
     // The wait ends with the request's usual time limit, even if its route has a longer one.
-    slots.run_when_free(queue.name, () => queue.at_once, forever, () => arrived.run(steps, route))
-      else fail error.unavailable(code: "busy")
+    semaphore.with_permit_from(
+      request => Queues.handle(queue, request),
+      () => arrived.run(steps, route),
+    ) catch tasks.CancelReason(_) {
+      fail error.unavailable(code: "busy")
+    }
   }
 }
