@@ -23,6 +23,7 @@
 - A train's calls are kept in the order that they were sent, and their times needn't rise.
 - If two planners save one train, the later save replaces the earlier. Shifts add up.
 - A station's window applies to published versions too, so changing it changes their reports. It discards every stored report.
+- A change of window waits for the edits that are under way, in any version, and later edits wait for it.
 - Stored reports are in each server's memory, for up to a day. A write to the tables by any other program doesn't discard them, so restart the servers after one.
 - Publishing can't be undone, and several versions may be published. A published version's trains can't be corrected by hand in the database either. Versions and stations are never deleted.
 - A version's edits take turns, and wait while it's being copied. Each server makes up to four copies at once. A write that has waited 30 seconds gets 503 and isn't saved, but a copy that has begun has 5 minutes.

@@ -76,5 +76,5 @@ An edit replies with the train's `calls`, and the stations in `discarded_reports
 
 - The SQL, the cache, copying a version, discarding at a change of window, what each route passes to the proved functions, and the replies. The server is compared with a plain model over generated edits, copies, publishings and windows, with times to the second and stays of up to a day. That compares every version's trains, its reports as JSON and CSV, and each edit's `discarded_reports`.
 - That reports follow edits which race with each other or with a change of window, on one server or two. That an edit doesn't land after its version is published, that a copy has all or none of an edit, and that an edit is all or nothing through crashes and lost replies.
-- That writes which wait for a lock don't use up the database's connections, so other planners carry on.
+- That writes which wait for a lock don't use up the database's connections, so other planners carry on, and that a later edit doesn't overtake them.
 - Signing in, which routes are for staff alone, and the other limits above.

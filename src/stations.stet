@@ -23,7 +23,13 @@ fn list_stations(_: SignedIn<Text>, paging: owned.Wanted<1000>) -> Page<Station>
 
 data Clearance is Json { clearance_seconds: Window }
 
+// Edits share this advisory lock before they share their stations' rows, and a change of window
+// takes it alone. Postgres grants it in order, whereas a row's sharers go ahead of an update that's
+// waiting, and could keep it waiting for ever.
+const windows_lock: Sql = "hashtextextended(current_schema() || '.windows', 0)"
+
 fn put_station(_: SignedIn<Text>, edit tx: Tx, code: StationCode, wanted: Clearance) {
+  tx.execute("select pg_advisory_xact_lock({windows_lock})")
   changed = tx.execute_one<Station>("""
     insert into {access.writable_stations()} (code, clearance_seconds)
     values ({code}, {wanted.clearance_seconds})
@@ -46,6 +52,7 @@ pub fn lock(edit tx: Tx, codes: [StationCode]) -> List<Station> {
     }
   }
 
+  tx.execute("select pg_advisory_xact_lock_shared({windows_lock})")
   found = tx.all<Station>(
     "select * from {access.writable_stations()} where code = any({codes}) order by code for share"
   )
