@@ -442,6 +442,17 @@ test "a report is kept through edits that are far away, at another station or in
   })
 }
 
+test "a report is kept when a planner is given an account" {
+  with_draft(ann => {
+    for number in [1, 2] { _ = put_train(ann, number, ["YRK 4 10:00:00 10:01:00"]) }
+    expect pairs(ann, "YRK") == [(1, 2, 0)]
+    expect write_by_hand("update train_call set platform = '5' where train = 2")
+
+    _ = add_planner("bo")
+    expect pairs(ann, "YRK") == [(1, 2, 0)]
+  })
+}
+
 test "a report follows its window, even back to one that it was stored under" {
   with_draft(ann => {
     _ = put_train(ann, 1, ["YRK 4 10:00:00 10:01:00"])
