@@ -442,13 +442,23 @@ test "a report is kept through edits that are far away, at another station or in
   })
 }
 
-test "a report is kept when a planner is given an account" {
+test "a report is kept through every write that isn't an edit or a change of window" {
+  write = each("account", "token", "station", "version", "copy", "publish", "refused edit")
   with_draft(ann => {
     for number in [1, 2] { _ = put_train(ann, number, ["YRK 4 10:00:00 10:01:00"]) }
     expect pairs(ann, "YRK") == [(1, 2, 0)]
     expect write_by_hand("update train_call set platform = '5' where train = 2")
 
-    _ = add_planner("bo")
+    expect match write {
+      "account" => admin().post("/accounts", `{"name":"bo","role":"planner"}`).status() == 201
+      "token" => admin().post("/accounts/1/token", "").status() == 201
+      "station" => put_station(ann, "EDB", 60).status() == 204
+      "version" => add_version(ann, "June") == 2
+      "copy" => copy_version(ann, 1).status() == 201
+      "publish" => ann.post("/versions/1/publish", "").status() == 200
+      else => put_train(ann, 1, ["EDB 4 10:00:00 10:01:00"]).status() == 422
+    }
+
     expect pairs(ann, "YRK") == [(1, 2, 0)]
   })
 }
