@@ -48,6 +48,7 @@ fn ReportOf.owner(self) -> Text { "{@version_id}/{@station}" }
 ReportOf is cached.Question<Text> {
   name = "conflict_reports"
   ttl = 24h
+  ends_at_changes = false  // Or any write to an account would end them all.
 
   fn answer(self, _owner: Text, edit tx: Tx) -> Report {
     // It's the report of this version's calls at this station, under this station's window.

@@ -30,12 +30,15 @@ const windows_lock: Sql = "hashtextextended(current_schema() || '.windows', 0)"
 
 fn put_station(_: SignedIn<Text>, edit tx: Tx, code: StationCode, wanted: Clearance) {
   tx.execute("select pg_advisory_xact_lock({windows_lock})")
-  changed = tx.execute_one<Station>("""
+
+  // A new station has no reports to discard.
+  tx.execute("""
     insert into {access.writable_stations()} (code, clearance_seconds)
-    values ({code}, {wanted.clearance_seconds})
-    on conflict (code) do update set clearance_seconds = excluded.clearance_seconds
-    where station.clearance_seconds <> excluded.clearance_seconds
-    returning *
+    values ({code}, {wanted.clearance_seconds}) on conflict (code) do nothing
+    """)
+  changed = tx.execute_one<Station>("""
+    update {access.writable_stations()} set clearance_seconds = {wanted.clearance_seconds}
+    where code = {code} and clearance_seconds <> {wanted.clearance_seconds} returning *
     """)
   if changed is not none { reports.discard_all(edit tx) }
 }
