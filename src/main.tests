@@ -390,6 +390,18 @@ test "the database won't unpublish a version, or move a train or a call into or 
   })
 }
 
+test "the database won't replace a published version with a draft" {
+  with_draft(ann => {
+    _ = put_train(ann, 1, southbound)
+    _ = ann.post("/versions/1/publish", "")
+    expect not write_by_hand("""
+      with gone as (delete from timetable_version returning *)
+      insert into timetable_version select id, name, 'draft' from gone
+      """)
+    expect shift(ann, 1, 60).status() == 409
+  })
+}
+
 // ## Stored reports
 
 fn discarded(reply: Reply) -> List<Text> {
