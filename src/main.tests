@@ -390,14 +390,35 @@ test "the database won't unpublish a version, or move a train or a call into or 
   })
 }
 
-test "the database won't replace a published version with a draft" {
+// Each way to take a row from one of the tables. Version 1 has a train, and version 2 has none.
+const ways_to_remove: [Sql] = [
+  "delete from train_call",
+  "with calls as (delete from train_call) delete from train",
+  "delete from timetable_version where id = 2",
+  "update timetable_version set id = 9 where id = 2",
+  """
+    with gone as (delete from timetable_version returning *)
+    insert into timetable_version select id, name, 'draft' from gone
+    """,
+  """
+    with moved as (update timetable_version set id = 9 where id = 1 returning *)
+    insert into timetable_version select 1, name, 'draft' from moved
+    """,
+  "truncate train_call",
+  "truncate train cascade",
+  "truncate timetable_version cascade",
+  "truncate station cascade",
+]
+
+test "whatever is deleted, renumbered or truncated, published versions stay as they were" {
+  statement = each(ways_to_remove)
   with_draft(ann => {
     _ = put_train(ann, 1, southbound)
-    _ = ann.post("/versions/1/publish", "")
-    expect not write_by_hand("""
-      with gone as (delete from timetable_version returning *)
-      insert into timetable_version select id, name, 'draft' from gone
-      """)
+    for version in [1, add_version(ann, "June")] { _ = ann.post("/versions/{version}/publish", "") }
+    before = (ann.get("/versions").body, all_trains(ann, 1))
+
+    expect not write_by_hand(statement)
+    expect (ann.get("/versions").body, all_trains(ann, 1)) == before
     expect shift(ann, 1, 60).status() == 409
   })
 }
