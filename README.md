@@ -68,7 +68,7 @@ An edit replies with the train's `calls`, and the stations in `discarded_reports
 
 ## What's checked at run time
 
-- Postgres refuses any insert, update or delete of a published version's trains or calls, and refuses to make it a draft again, whichever program asks.
+- Postgres refuses any insert, update, delete or truncate of a published version's trains or calls, and refuses to delete it, renumber it or make it a draft again. That goes for any program that leaves the triggers in place.
 - A train that's saved has its calls at positions 1, 2 and so on, and reads back as it was written.
 - A station's calls were loaded in order, whenever a report is computed.
 

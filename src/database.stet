@@ -122,5 +122,10 @@ pub Migrations is db.Schema {
           referencing new table as added for each statement execute function call_added_in_draft()
         """,
     ),
+
+    // Otherwise a draft could be put in a published version's place, and have its trains.
+    db_rules.on_delete("published_version_stays", "timetable_version", "old.status = 'draft'")
+      .ignorable(),
+    db_rules.on_update("version_keeps_its_id", "timetable_version", "new.id = old.id").ignorable(),
   ]
 }
