@@ -70,26 +70,27 @@ pub Migrations is db.Schema {
     cached.create_table,
 
     // The database itself keeps a published version's trains as they are, whoever writes to it.
+    // No build of the server does what these refuse, so a deploy may go back past them.
     db_rules.on_update(
       "publishing_is_final",
       "timetable_version",
       "old.status = 'draft' or new.status = 'published'",
-    ),
+    ).ignorable(),
     db_rules.on_insert(
       "train_added_in_draft",
       "train",
       "exists (select 1 from timetable_version where id = new.version_id and status = 'draft')",
-    ),
+    ).ignorable(),
     db_rules.on_update(
       "train_keeps_its_key",
       "train",
       "new.version_id = old.version_id and new.number = old.number",
-    ),
+    ).ignorable(),
     db_rules.on_delete(
       "train_removed_in_draft",
       "train",
       "exists (select 1 from timetable_version where id = old.version_id and status = 'draft')",
-    ),
+    ).ignorable(),
     db_rules.on_update(
       "call_changed_in_draft",
       "train_call",
@@ -97,12 +98,12 @@ pub Migrations is db.Schema {
           new.version_id = old.version_id
           and exists (select 1 from timetable_version where id = old.version_id and status = 'draft')
           """,
-    ),
+    ).ignorable(),
     db_rules.on_delete(
       "call_removed_in_draft",
       "train_call",
       "exists (select 1 from timetable_version where id = old.version_id and status = 'draft')",
-    ),
+    ).ignorable(),
 
     // This looks once for each statement. db_rules.on_insert would look once for each call, which
     // makes copying a large version take a quarter longer.
@@ -121,7 +122,7 @@ pub Migrations is db.Schema {
         create trigger call_added_in_draft after insert on train_call
           referencing new table as added for each statement execute function call_added_in_draft()
         """,
-    ),
+    ).ignorable(),
 
     // Otherwise a draft could be put in a published version's place, and have its trains.
     db_rules.on_delete("published_version_stays", "timetable_version", "old.status = 'draft'")
