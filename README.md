@@ -57,10 +57,11 @@ An edit replies with the train's `calls`, and the stations in `discarded_reports
 **Edits**
 - An edit starts from the train's loaded calls in order of position, and hands back the new ones at positions 1, 2 and so on, with none lost, repeated or reordered.
 - Shifting a train's calls moves both times of every one by just that many seconds, modulo one day, and changes nothing else. The opposite shift undoes it.
-- A saved edit is judged at every station of the train's old and new calls. Given those old calls and the station's calls after the edit, the cache is told to discard the report exactly when an old or a new call is within the window of another. When it isn't, the old report equals the one that would be computed afresh.
+- A saved edit is judged at every station of the old and new calls that db_group hands back. Given those old calls and the station's calls after the edit, the cache is told to discard the report exactly when an old or a new call is within the window of another. When it isn't, the old report equals the one that would be computed afresh.
+- When the database says that `PUT /stations/:code` changed a window, and only then, all reports are discarded.
 
 **Every route, including any that's added later**
-- A train is only saved after the same transaction has locked its version and found it to be a draft. An edit is only judged by a window that it has locked, and a version is only copied after it has been locked.
+- An edit only saves its train after the same transaction has locked its version and found it to be a draft, and is only judged by a window that it has locked. A version is only copied after it has been locked, and `POST /versions` only copies it into an id that it has just reserved.
 - The app's own code only writes to the database in the six functions that src/main.stet lists.
 - Each route but the health check asks for a caller who is signed in.
 
@@ -74,7 +75,7 @@ An edit replies with the train's `calls`, and the stations in `discarded_reports
 
 ## What's only tested
 
-- The SQL, the cache, copying a version, discarding at a change of window, what each route passes to the proved functions, and the replies. The server is compared with a plain model over generated edits, copies, publishings and windows, with times to the second and stays of up to a day. That compares every version's trains, its reports as JSON and CSV, and each edit's `discarded_reports`.
+- The SQL, the cache, copying a version, which train and which change are handed to db_group, what each route passes to the proved functions, and the replies. The server is compared with a plain model over generated edits, copies, publishings and windows, with times to the second and stays of up to a day. That compares every version's trains, its reports as JSON and CSV, and each edit's `discarded_reports`.
 - That reports follow edits which race with each other or with a change of window, on one server or two. That an edit doesn't land after its version is published, that a copy has all or none of an edit, and that an edit is all or nothing through crashes and lost replies.
 - That writes which wait for a lock don't use up the database's connections, so other planners carry on, and that a later edit doesn't overtake them.
 - Signing in, which routes are for staff alone, and the other limits above.

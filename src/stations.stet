@@ -29,6 +29,10 @@ data Clearance is Json { clearance_seconds: Window }
 const windows_lock: Sql = "hashtextextended(current_schema() || '.windows', 0)"
 
 fn put_station(_: SignedIn<Text>, edit tx: Tx, code: StationCode, wanted: Clearance) {
+  claim if succeeds {
+    (change_window(_, _, _) returned true) == (reports.discard_all(_) called)
+  }
+
   tx.execute("select pg_advisory_xact_lock({windows_lock})")
 
   // A new station has no reports to discard.
@@ -36,11 +40,16 @@ fn put_station(_: SignedIn<Text>, edit tx: Tx, code: StationCode, wanted: Cleara
     insert into {access.writable_stations()} (code, clearance_seconds)
     values ({code}, {wanted.clearance_seconds}) on conflict (code) do nothing
     """)
+  if change_window(edit tx, code, wanted.clearance_seconds) { reports.discard_all(edit tx) }
+}
+
+// Returns false if the station had that window already.
+fn change_window(edit tx: Tx, code: StationCode, window: Window) -> Bool {
   changed = tx.execute_one<Station>("""
-    update {access.writable_stations()} set clearance_seconds = {wanted.clearance_seconds}
-    where code = {code} and clearance_seconds <> {wanted.clearance_seconds} returning *
+    update {access.writable_stations()} set clearance_seconds = {window}
+    where code = {code} and clearance_seconds <> {window} returning *
     """)
-  if changed is not none { reports.discard_all(edit tx) }
+  changed is not none
 }
 
 pub fn find(edit tx: Tx, code: StationCode) -> Station {

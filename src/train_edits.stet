@@ -3,7 +3,7 @@
 import error
 import json { Json }
 import sql { Row }
-import server/db { Tx }
+import server/db { Db, Tx }
 import server/db_group
 import server/row_ids
 import ./reports
@@ -94,6 +94,7 @@ pub fn apply(
   change: pure fn([Call]) -> List<Call> fails error.Error,
 ) -> Edited {
   // It saves this train and no other, and the reply has what was saved.
+  claim never uses Db.write except [save, stations.lock, reports.follow_edit]
   claim before save(_, version, train, _) { version == version_id and train == number }
   claim if succeeds {
     any save(_, _, _, _) returned saved { result.calls == saved.after }
@@ -123,6 +124,13 @@ fn save(
   number: TrainNumber,
   change: pure fn([Call]) -> List<Call> fails error.Error,
 ) -> Saved {
+  // It passes on all of the calls that the train had, and all of those that were stored.
+  claim if succeeds {
+    any db_group.update<Train, List<Call>>(_, _, _, _, _, _) returned (had, stored) {
+      result.before == had and result.after == stored.calls_in_order()
+    }
+  }
+
   key = db_group.key(["{version_id}", "{number}"])
   (before, stored) = db_group.update(
     edit tx,

@@ -34,6 +34,9 @@ pub fn asks_for_copy(body: [u8]) -> Bool {
 }
 
 fn add_version(_: SignedIn<Text>, edit tx: Tx, new: NewVersion) -> Created<Version> {
+  // A copy's trains only go into a version whose id is new.
+  claim before copy_trains(_, _, new_id) { db_group.next_id(_, _) returned new_id }
+
   // The source is locked, so that no edit comes between copying its trains and their calls.
   if new.copy_of is some(source_id) { _ = lock(edit tx, source_id) }
 
