@@ -29,7 +29,7 @@ Each needs a bearer token, apart from `GET /healthz`. All planners share all sta
 | Route | What it does |
 |-|-|
 | `POST /accounts` | Staff add an account, with a `name` and a `role` of `planner` or `staff`. `ADMIN_TOKEN` is staff |
-| `POST /accounts/:id/token` | Staff get an account a new token, which ends its last one |
+| `POST /accounts/:id/token` | Staff get an account a new token, which ends its last one. `ADMIN_TOKEN` is account 1, but only ends when you change the setting, and that doesn't end a token from this route |
 | `PUT /stations/:code` | Adds a station, or changes its `clearance_seconds`, for every version |
 | `GET /stations` | Lists stations |
 | `POST /versions` | Adds a draft with a `name`. With `copy_of`, it starts with that version's trains |

@@ -49,6 +49,15 @@ test "only staff hand out tokens, and a new token ends the last one" {
   })
 }
 
+test "a token for account 1 is staff, and doesn't end ADMIN_TOKEN" {
+  with_server(() => {
+    second = with_token("second", admin().post("/accounts/1/token", "").text_at("token"))
+    expect second.post("/accounts", `{"name":"bo","role":"planner"}`).status() == 201
+    expect admin().post("/accounts/1/token", "").status() == 201
+    expect second.get("/stations").status() == 401
+  })
+}
+
 test "a station keeps the last valid window that it was given" {
   with_server(() => {
     ann = add_planner("ann")
