@@ -5,6 +5,11 @@
 - **Can a train conflict with itself?** The spec asks for "every pair of calls", so two calls of one train on one platform are reported like any other pair.
 - **Must "another call" be on the same platform for an edit to discard a report?** The spec doesn't say so, and here a call on any of the station's platforms counts. That discards some reports that wouldn't have changed.
 - **May a clearance window be 0?** No distance is less than 0, so two trains on one platform at once would go unreported. Here a window is at least 1 second.
+- **How are the pairs of a train that calls twice ordered?** Here they go call by call, so trains 1 and 9 can come before 1 and 5. They could go by both train numbers first.
+- **Must every report be readable?** The spec asks for every pair, but here one of over 50,000 conflicts gets 422, and 317 calls on one platform can make that many. It could be sent in pages.
+- **Will another program write to the tables?** Here that leaves stored reports stale for up to a day. Triggers could discard them.
+- **Should a planner's storage be limited?** Here it isn't, and nothing deletes a version. Each copy of a million calls takes about 170 MB.
+- **Are there codes that look like dates?** A spreadsheet may show a station or a platform such as MAR12 as a date. Marking every code that mixes letters and digits would stop that, but Excel would then show platform 4A as '4A.
 
 ## Rules that must always hold
 1. A station's report has every pair of calls that use one platform closer together than its clearance window, and no other pair.
