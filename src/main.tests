@@ -314,6 +314,58 @@ test "a report downloads as a spreadsheet, with a row for each conflict" {
   })
 }
 
+// Takes conflicts such as "1/2 with 5/1 (60)": each call's train and position, and their distance.
+fn expect_at_york(client: TestClient, wanted: [Text]) {
+  reply = report(client, "YRK")
+  in_json = List.filled_by(reply.int_at("conflicts.size"), i => {
+    calls = ["conflicts.{i}.first", "conflicts.{i}.second"].map(call => {
+      "{reply.int_at("{call}.train")}/{reply.int_at("{call}.position")}"
+    })
+
+    "{calls.join(" with ")} ({reply.int_at("conflicts.{i}.distance_seconds")})"
+  })
+
+  expect in_json == wanted
+
+  rows = csv.rows(download(client, "YRK").body, ',')
+  expect rows[1..].map(row => "{row[2]}/{row[3]} with {row[6]}/{row[7]} ({row[10]})") == wanted
+}
+
+test "a train that calls twice has its conflicts in order of the other train, published or not" {
+  with_draft(ann => {
+    _ = put_train(ann, 1, ["YRK 4 08:00:00 08:02:00", "YRK 4 10:00:00 10:02:00"])
+    _ = put_train(ann, 9, ["YRK 4 08:04:00 08:05:00"])
+    _ = put_train(ann, 5, ["YRK 4 10:03:00 10:04:00"])
+    expect_at_york(ann, ["1/2 with 5/1 (60)", "1/1 with 9/1 (120)"])
+
+    expect shift(ann, 5, 60).status() == 200
+    expect ann.post("/versions/1/publish", "").status() == 200
+    expect_at_york(ann, ["1/2 with 5/1 (120)", "1/1 with 9/1 (120)"])
+  })
+}
+
+test "two trains' conflicts are together, in order of position and not of time" {
+  with_draft(ann => {
+    _ = put_train(ann, 2, ["YRK 4 23:57:00 23:58:00", "YRK 4 06:00:00 06:01:00"])
+    _ = put_train(ann, 10, ["YRK 4 06:02:00 06:03:00", "YRK 4 00:01:00 00:02:00"])
+    _ = put_train(ann, 9, ["YRK 4 05:56:00 05:57:00"])
+    expect_at_york(ann, ["2/2 with 9/1 (180)", "2/1 with 10/2 (180)", "2/2 with 10/1 (60)"])
+  })
+}
+
+test "a train's conflicts with itself come before those with a higher train" {
+  with_draft(ann => {
+    shuttle: [Str] = [
+      "YRK 4 09:00:00 09:01:00",
+      "YRK 4 12:00:00 12:01:00",
+      "YRK 4 12:03:00 12:04:00",
+    ]
+    _ = put_train(ann, 7, shuttle)
+    _ = put_train(ann, 8, ["YRK 4 09:00:00 09:02:00"])
+    expect_at_york(ann, ["7/2 with 7/3 (120)", "7/1 with 8/1 (0)"])
+  })
+}
+
 test "a copy of a published version is a draft with its own trains and reports" {
   with_draft(ann => {
     for number in [1, 2] { _ = put_train(ann, number, northbound) }
