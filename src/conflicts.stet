@@ -105,7 +105,10 @@ spec fn has_every_conflict(calls: [StationCall], window: Window, report: [Confli
 }
 
 spec fn is_listed_before(x: Conflict, y: Conflict) -> Bool {
-  precedes(x.first, y.first) or (x.first == y.first and precedes(x.second, y.second))
+  if x.first.train != y.first.train { return x.first.train < y.first.train }
+  if x.second.train != y.second.train { return x.second.train < y.second.train }
+  if x.first.position != y.first.position { return x.first.position < y.first.position }
+  x.second.position < y.second.position
 }
 
 // The order is strict, so no pair is there twice.
@@ -133,6 +136,28 @@ pub proof fn sharing_a_platform_is_reported(
   require clock.holds(a.stay(), second), clock.holds(b.stay(), second)
   claim find(calls, window, most).size == most
     or any conflict in find(calls, window, most) { conflict.first == a and conflict.second == b }
+}
+
+spec fn is_between(a: Int, b: Int, conflict: Conflict) -> Bool {
+  (conflict.first.train == a and conflict.second.train == b)
+    or (conflict.first.train == b and conflict.second.train == a)
+}
+
+// The harm to rule out: the working group settles two trains, and misses a conflict of theirs
+// that's further down the sheet.
+pub proof fn two_trains_conflicts_are_together(
+  calls: [StationCall],
+  window: Window,
+  most: Size,
+  a: Int,
+  b: Int,
+) {
+  require are_sorted(calls)
+
+  spec report = find(calls, window, most)
+  claim every k in 0..report.size, j in 0..k, i in 0..j {
+    if is_between(a, b, report[i]) and is_between(a, b, report[k]) { is_between(a, b, report[j]) }
+  }
 }
 
 // ## When a report may be kept

@@ -135,7 +135,9 @@ fn Version.near_pairs(self, station: Str, window: Int) -> List<(Visit, Visit)> {
 }
 
 fn Version.conflicts(self, station: Str, window: Int) -> List<(Visit, Visit)> {
-  @near_pairs(station, window).filter(((a, b)) => a.call.platform == b.call.platform)
+  @near_pairs(station, window)
+    .filter(((a, b)) => a.call.platform == b.call.platform)
+    .sorted_by(((a, b)) => [a.train, b.train, a.position, b.position])
 }
 
 pub fn Version.report_json(self, id: Int, station: Str, window: Int) -> Text {
