@@ -52,7 +52,7 @@ An edit replies with the train's `calls`, and the stations in `discarded_reports
 
 **Reports**
 - The distance between two calls is that of the closest two seconds for which they hold their platforms. It's the same wherever on the clock they're moved together, so midnight makes no difference.
-- Given the calls and the window that were loaded for it, a computed report has every pair on one platform that's closer than the window, and no other. Each is there once, with its distance, in order of train number. Two trains that are on one platform in the same second are always in it. It's refused for its size only if it would have over 50,000 conflicts.
+- Given the calls and the window that were loaded for it, a computed report has every pair on one platform that's closer than the window, and no other. Each is there once, with its distance, in order of both train numbers and then both positions. So all the conflicts between the same two trains are together. Two trains that are on one platform in the same second are always in it. It's refused for its size only if it would have over 50,000 conflicts.
 
 **Edits**
 - An edit starts from the train's loaded calls in order of position, and hands back the new ones at positions 1, 2 and so on, with none lost, repeated or reordered.

@@ -14,7 +14,8 @@ fn are_within(window: Window, a: StationCall, b: StationCall) -> Bool {
   clock.distance(a.stay(), b.stay()) < window
 }
 
-// Returns the conflicts among one station's calls, but stops when it has found `most` of them.
+// Returns the conflicts among one station's calls, in a report's order. It stops when it has found
+// `most` of them, which may not be the first in that order.
 pub fn find(calls: [StationCall], window: Window, most: Size) -> List<Conflict> {
   require are_sorted(calls)
   claim result.size <= most
@@ -22,13 +23,27 @@ pub fn find(calls: [StationCall], window: Window, most: Size) -> List<Conflict> 
   claim if result.size < most { has_every_conflict(calls, window, result) }
   claim is_in_order(result)
 
+  // A train's number has up to nine digits. The sort is stable, so two trains' conflicts stay in
+  // order of position.
+  var found = find_call_by_call(calls, window, most)
+  found.sort_by_int(conflict => conflict.first.train * 1_000_000_000 + conflict.second.train)
+  found
+}
+
+fn find_call_by_call(calls: [StationCall], window: Window, most: Size) -> List<Conflict> {
+  require are_sorted(calls)
+  claim result.size <= most
+  claim every conflict in result { is_conflict_among(calls, window, conflict) }
+  claim if result.size < most { has_every_conflict(calls, window, result) }
+  claim is_in_call_order(result)
+
   var found = List<Conflict>()
   for i, first in calls {
-    invariant is_in_order(found)
+    invariant is_in_call_order(found)
     invariant every earlier in found, k in i..calls.size { precedes(earlier.first, calls[k]) }
 
     for j in i + 1..calls.size {
-      invariant is_in_order(found)
+      invariant is_in_call_order(found)
       invariant every earlier in found, k in j..calls.size {
         precedes(earlier.first, first)
           or (earlier.first == first and precedes(earlier.second, calls[k]))
@@ -49,6 +64,13 @@ pub fn find(calls: [StationCall], window: Window, most: Size) -> List<Conflict> 
   }
 
   found
+}
+
+spec fn is_in_call_order(report: [Conflict]) -> Bool {
+  every j in 0..report.size, i in 0..j {
+    precedes(report[i].first, report[j].first)
+      or (report[i].first == report[j].first and precedes(report[i].second, report[j].second))
+  }
 }
 
 // Returns true if an edit has to discard a station's report. `before` and `after` are the edited

@@ -94,7 +94,13 @@ def the_largest_report():
     fresh = send("GET", report)
     assert len(fresh["conflicts"]) == 50_000
     assert send("GET", report) == fresh
-    assert len(send("GET", f"{report}.csv", server=1).splitlines()) == 50_001
+    order = [
+        (c["first"]["train"], c["second"]["train"], c["first"]["position"], c["second"]["position"])
+        for c in fresh["conflicts"]
+    ]
+    assert order == sorted(set(order))
+    rows = [line.split(b",") for line in send("GET", f"{report}.csv", server=1).splitlines()]
+    assert [tuple(int(row[i]) for i in (2, 6, 3, 7)) for row in rows[1:]] == order
 
     set_window(station, 191)
     for path in (report, f"{report}.csv"):
