@@ -26,11 +26,13 @@ fn with_token(name: Str, token: Str) -> TestClient {
 
 fn admin() -> TestClient { with_token("admin", admin_token) }
 
-fn add_planner(name: Str) -> TestClient {
-  body = json.object().text("name", name).text("role", "planner").finish()
+fn add_account(name: Str, role: Str) -> TestClient {
+  body = json.object().text("name", name).text("role", role).finish()
   id = admin().post("/accounts", body).int_at("id")
   with_token(name, admin().post("/accounts/{id}/token", "").text_at("token"))
 }
+
+fn add_planner(name: Str) -> TestClient { add_account(name, "planner") }
 
 // ## Accounts and stations
 
@@ -49,12 +51,38 @@ test "only staff hand out tokens, and a new token ends the last one" {
   })
 }
 
-test "a token for account 1 is staff, and doesn't end ADMIN_TOKEN" {
+test "staff who ask for a token for account 1 are told to change ADMIN_TOKEN" {
+  path = each("/accounts/1/token", "/accounts/01/token")
   with_server(() => {
-    second = with_token("second", admin().post("/accounts/1/token", "").text_at("token"))
-    expect second.post("/accounts", `{"name":"bo","role":"planner"}`).status() == 201
-    expect admin().post("/accounts/1/token", "").status() == 201
-    expect second.get("/stations").status() == 401
+    (ann, sam) = (add_planner("ann"), add_account("sam", "staff"))
+    for staff in [admin(), copy sam] {
+      refusal = staff.post(path, "")
+      expect refusal.status() == 409 and refusal.contains("change the ADMIN_TOKEN setting")
+    }
+
+    expect ann.post(path, "").status() == 403
+    for client in [admin(), ann, sam] { expect client.get("/stations").status() == 200 }
+  })
+}
+
+// The migrations that had run, and what was stored, while account 1 could be given a token.
+const older_steps = 17
+
+const older_tokens: [Sql] = [
+  "update account set token_hash = sha256('an older token of account 1') where id = 1",
+  """
+    insert into account (name, role, token_hash) values
+    ('ann', 'planner', sha256('an older token of ann')),
+    ('sam', 'staff', sha256('an older token of sam'))
+    """,
+]
+
+test "a token that an older build gave account 1 has ended, and other accounts keep theirs" {
+  test_db.run(main, database.Migrations.steps[..older_steps], inserts: older_tokens, () => {
+    expect with_token("leak", "an older token of account 1").get("/stations").status() == 401
+    expect with_token("ann", "an older token of ann").get("/stations").status() == 200
+    expect with_token("sam", "an older token of sam").get("/stations").status() == 200
+    expect admin().get("/stations").status() == 200
   })
 }
 
@@ -539,13 +567,14 @@ test "a report is kept through edits that are far away, at another station or in
 test "a report is kept through every write that isn't an edit or a change of window" {
   write = each("account", "token", "station", "version", "copy", "publish", "refused edit")
   with_draft(ann => {
+    _ = add_planner("cy")
     for number in [1, 2] { _ = put_train(ann, number, ["YRK 4 10:00:00 10:01:00"]) }
     expect pairs(ann, "YRK") == [(1, 2, 0)]
     expect write_by_hand("update train_call set platform = '5' where train = 2")
 
     expect match write {
       "account" => admin().post("/accounts", `{"name":"bo","role":"planner"}`).status() == 201
-      "token" => admin().post("/accounts/1/token", "").status() == 201
+      "token" => admin().post("/accounts/3/token", "").status() == 201
       "station" => put_station(ann, "EDB", 60).status() == 204
       "version" => add_version(ann, "June") == 2
       "copy" => copy_version(ann, 1).status() == 201
@@ -758,7 +787,8 @@ test "whatever fails during an edit, the train is whole and its reports follow i
 
 type Write = put | shift | remove | publish | copy_one | copy_many | window | token
 
-// Sends the `i`th of many such writes. Each spells version 1 in its own way.
+// Sends the `i`th of many such writes. Each spells version 1 in its own way. A token is for the
+// planner who was added after ann.
 fn Write.send(self, client: TestClient, i: Int) -> Reply {
   version = "/versions/{"0".repeat(i)}1"
   match self {
@@ -769,7 +799,7 @@ fn Write.send(self, client: TestClient, i: Int) -> Reply {
     :copy_one => copy_version(client, 1)
     :copy_many => copy_version(client, i + 1)
     :window => put_station(client, "S{i}", 60)
-    :token => admin().post("/accounts/1/token", "")
+    :token => admin().post("/accounts/3/token", "")
   }
 }
 
@@ -778,12 +808,13 @@ const crowd = 20
 
 const lock_what_the_crowd_needs: Sql = """
   select 1 from timetable_version, station, account
-  where timetable_version.id <= 20 and code like 'S%' and account.id = 1 for update
+  where timetable_version.id <= 20 and code like 'S%' and account.id = 3 for update
   """
 
 test "however many writes wait for a lock, they all finish and other planners carry on" {
   write = each(Write.all)
   with_draft(ann => {
+    _ = add_planner("cy")
     for i in 0..crowd {
       _ = put_station(ann, "S{i}", 240)
       _ = put_train(ann, i, southbound)
@@ -850,6 +881,7 @@ const pause_in_edit: [Sql] = [
 test "a write that's waiting for an edit isn't overtaken by a later edit, in any version" {
   (write, later_version) = (each(Write.all), each(1, 2))
   with_draft(ann => {
+    _ = add_planner("cy")
     _ = put_station(ann, "S0", 240)
     for number in 0..3 { _ = put_train(ann, number, ["S0 4 10:00:00 10:01:00"]) }
     _ = copy_version(ann, 1)
