@@ -86,6 +86,40 @@ test "a token that an older build gave account 1 has ended, and other accounts k
   })
 }
 
+// Each way that a route, or an older build that's still serving, could give account 1 a token.
+const ways_to_give_a_token: [Sql] = [
+  "update account set token_hash = sha256('a second token') where id = 1",
+  "update account set token_hash = sha256('a second token'), name = 'bo', role = 'planner'",
+  """
+    insert into account values (1, 'admin', 'staff', sha256('a second token'))
+    on conflict (id) do update set token_hash = excluded.token_hash
+    """,
+  """
+    with gone as (delete from account returning *)
+    insert into account select id, name, role, sha256('a second token') from gone
+    """,
+  """
+    with moved as (update account set id = 9 returning *)
+    insert into account select 1, name, role, sha256('a second token') from moved
+    """,
+]
+
+test "whatever is stored for account 1, only the present ADMIN_TOKEN signs in as it" {
+  statement = each(ways_to_give_a_token)
+  with_server(() => {
+    later_token = "the admin's token after a leak"
+    tokens: List<Str> = [admin_token, later_token, "a second token"]
+    _ = write_by_hand(statement)
+    expect tokens.map(token => with_token("any", token).get("/stations").status())
+      == [200, 401, 401]
+
+    Keys.put("ADMIN_TOKEN", later_token.bytes)
+    start([])
+    expect tokens.map(token => with_token("any", token).get("/stations").status())
+      == [401, 200, 401]
+  })
+}
+
 test "a station keeps the last valid window that it was given" {
   with_server(() => {
     ann = add_planner("ann")
