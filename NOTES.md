@@ -19,6 +19,7 @@
 6. A published version's trains never change.
 7. A copy has its source's trains as they were at one moment, and never part of an edit.
 8. However many writes are waiting for one version or for a copy, I can still read reports and edit other versions.
+9. Nothing but the present `ADMIN_TOKEN` signs in as account 1.
 
 ## Other rules
 - A call holds its platform from its arrival to its departure, both included. If the departure is the earlier time of day, the train stands over midnight.

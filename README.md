@@ -29,7 +29,7 @@ Each needs a bearer token, apart from `GET /healthz`. All planners share all sta
 | Route | What it does |
 |-|-|
 | `POST /accounts` | Staff add an account, with a `name` and a `role` of `planner` or `staff`. `ADMIN_TOKEN` is staff |
-| `POST /accounts/:id/token` | Staff get an account a new token, which ends its last one. `ADMIN_TOKEN` is account 1, but only ends when you change the setting, and that doesn't end a token from this route |
+| `POST /accounts/:id/token` | Staff get an account a new token, which ends its last one. Account 1 gets 409, since it signs in by `ADMIN_TOKEN` alone. To end that token, change the setting and restart every copy |
 | `PUT /stations/:code` | Adds a station, or changes its `clearance_seconds`, for every version |
 | `GET /stations` | Lists stations |
 | `POST /versions` | Adds a draft with a `name`. With `copy_of`, it starts with that version's trains |
@@ -70,6 +70,7 @@ An edit replies with the train's `calls`, and the stations in `discarded_reports
 ## What's checked at run time
 
 - Postgres refuses any insert, update, delete or truncate of a published version's trains or calls, and refuses to delete it, renumber it or make it a draft again. That goes for any program that leaves the triggers in place.
+- Postgres refuses to store a token for account 1, whichever route or build asks.
 - A train that's saved has its calls at positions 1, 2 and so on, and reads back as it was written.
 - A station's calls were loaded in order, whenever a report is computed.
 
@@ -78,4 +79,5 @@ An edit replies with the train's `calls`, and the stations in `discarded_reports
 - The SQL, the cache, copying a version, which train and which change are handed to db_group, what each route passes to the proved functions, and the replies. The server is compared with a plain model over generated edits, copies, publishings and windows, with times to the second and stays of up to a day. That compares every version's trains, its reports as JSON and CSV, and each edit's `discarded_reports`.
 - That reports follow edits which race with each other or with a change of window, on one server or two. That an edit doesn't land after its version is published, that a copy has all or none of an edit, and that an edit is all or nothing through crashes and lost replies.
 - That writes which wait for a lock don't use up the database's connections, so other planners carry on, and that a later edit doesn't overtake them.
-- Signing in, which routes are for staff alone, and the other limits above.
+- Signing in, including that only the present `ADMIN_TOKEN` signs in as account 1, and that a token which an older build gave it has ended.
+- Which routes are for staff alone, and the other limits above.

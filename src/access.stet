@@ -17,8 +17,8 @@ pub type Role = planner | staff
 pub Role is Json
 pub Role is Row
 
-// The first migration adds this account, which is staff.
-const admin_id: Str = "1"
+// The first migration adds this account, which is staff. The database won't store a token for it.
+pub const admin_id = 1
 
 data TokenOwner is Row { id: Int, role: Role }
 
@@ -29,7 +29,7 @@ pub fn sign_in(request: http.SignInRequest, admin_token: keys.Key) -> auth.SignI
   }
 
   if proof is not none {
-    return auth.by_proof_lookup(proof, _ => :found(copy admin_id, Int(Role.staff)))
+    return auth.by_proof_lookup(proof, _ => :found("{admin_id}", Int(Role.staff)))
   }
 
   auth.by_hash(request.bearer(), hash => {

@@ -128,5 +128,16 @@ pub Migrations is db.Schema {
     db_rules.on_delete("published_version_stays", "timetable_version", "old.status = 'draft'")
       .ignorable(),
     db_rules.on_update("version_keeps_its_id", "timetable_version", "new.id = old.id").ignorable(),
+
+    // Account 1 signs in by ADMIN_TOKEN alone. This holds an older build to that too, so a deploy
+    // may go back past it.
+    db.step(
+      "admin_has_no_stored_token",
+      """
+        update account set token_hash = null where id = 1;
+        alter table account add constraint admin_has_no_stored_token
+          check (id <> 1 or token_hash is null)
+        """,
+    ).ignorable(),
   ]
 }
