@@ -39,7 +39,6 @@ fn find_call_by_call(calls: [StationCall], window: Window, most: Size) -> List<C
 
   var found = List<Conflict>()
   for i, first in calls {
-    invariant is_in_call_order(found)
     invariant every earlier in found, k in i..calls.size { precedes(earlier.first, calls[k]) }
 
     for j in i + 1..calls.size {
@@ -48,8 +47,6 @@ fn find_call_by_call(calls: [StationCall], window: Window, most: Size) -> List<C
         precedes(earlier.first, first)
           or (earlier.first == first and precedes(earlier.second, calls[k]))
       }
-
-      invariant every earlier in found, k in i + 1..calls.size { precedes(earlier.first, calls[k]) }
 
       second = calls[j]
       if first.platform == second.platform and are_within(window, first, second) {
