@@ -57,7 +57,9 @@ fn until(start: Time, end: Time) -> Second {
   }
 }
 
-fn Stay.includes(self, time: Time) -> Bool { until(@arrival, time) <= until(@arrival, @departure) }
+pub fn Stay.length(self) -> Second { until(@arrival, @departure) }
+
+fn Stay.includes(self, time: Time) -> Bool { until(@arrival, time) <= @length() }
 
 // Returns the seconds between one stay's end and the other's start, whichever way round the clock
 // is shorter, or 0 if they overlap.
