@@ -139,5 +139,14 @@ pub Migrations is db.Schema {
           check (id <> 1 or token_hash is null)
         """,
     ).ignorable(),
+
+    // The days on which a call arrives, as week.Days writes them. A train's own days are its first
+    // call's, so the rules above keep a published version's as they are. Calls that are already
+    // stored are daily. An older build would shift and copy a train without its days, so it mustn't
+    // start.
+    db.step(
+      "add_call_days",
+      "alter table train_call add column days text not null default '1111111'",
+    ).block_rollback(),
   ]
 }

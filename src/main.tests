@@ -153,8 +153,13 @@ test "a version is a draft until it's published, and every planner sees it" {
 
 // ## Trains
 
+const all_week: Str = "Mon Tue Wed Thu Fri Sat Sun"
+
+// Takes days such as "Fri Sun".
+fn days_json(days: Str) -> Text { json.encode(days.words().map(day => copy day)) }
+
 // Takes calls such as "YRK 4 23:55:00 23:58:00".
-fn train_json(calls: [Str]) -> Text {
+fn calls_json(calls: [Str]) -> Text {
   items = calls.map(call => {
     [station, platform, arrival, departure] = call.split(' ').list() else panic("not a call")
     json.object()
@@ -165,11 +170,16 @@ fn train_json(calls: [Str]) -> Text {
       .finish()
   })
 
-  "\{\"calls\":[{items.join(",")}]}"
+  "[{items.join(",")}]"
 }
 
+fn train_json(calls: [Str], days: Str = all_week) -> Text {
+  "\{\"calls\":{calls_json(calls)},\"days\":{days_json(days)}}"
+}
+
+// This leaves out `days`.
 fn put_train(client: TestClient, number: Int, calls: [Str], version: Int = 1) -> Reply {
-  client.put("/versions/{version}/trains/{number}", train_json(calls))
+  client.put("/versions/{version}/trains/{number}", "\{\"calls\":{calls_json(calls)}}")
 }
 
 // Starts with draft 1, and the stations KGX, PBO and YRK, whose windows are four minutes.
@@ -280,9 +290,8 @@ test "a long train keeps its calls in order as it's shifted, cut short and exten
       expect put_train(ann, 1, calls.map(call => call[..])).status() == 200
 
       moved = long_train(size, start: 82_000 + 3_601)
-      wanted = train_json(moved.map(call => call[..]))
-      expect "\{\"calls\":{shift(ann, 1, 3_601).json_at("calls")}}" == wanted
-      expect ann.get("/versions/1/trains/1").body == wanted
+      expect shift(ann, 1, 3_601).json_at("calls") == calls_json(moved.map(call => call[..]))
+      expect ann.get("/versions/1/trains/1").body == train_json(moved.map(call => call[..]))
     }
   })
 }
@@ -303,6 +312,56 @@ test "a retry doesn't shift a train twice, even if a reply is lost" {
     _ = simulate(only: [:lost_reply], () => shift(retrying, 1, 60))
     expect shift(retrying, 1, 60).status() == 200
     expect ann.get("/versions/1/trains/1").text_at("calls.0.arrival") == "06:01:00"
+  })
+}
+
+// ## A train's days
+
+fn put_on(client: TestClient, number: Int, days: Str, calls: [Str], version: Int = 1) -> Reply {
+  client.put("/versions/{version}/trains/{number}", train_json(calls, days))
+}
+
+// Checks an edit's reply, and that train 1 is then shown in the same way.
+fn expect_train_1(client: TestClient, edited: Reply, days: Str, calls: [Str]) {
+  expect edited.json_at("days") == days_json(days) and edited.json_at("calls") == calls_json(calls)
+  expect client.get("/versions/1/trains/1").body == train_json(calls, days)
+}
+
+test "a train's days are listed from Monday, and are all seven if a save leaves them out" {
+  with_draft(ann => {
+    expect_train_1(ann, put_on(ann, 1, "Sun Fri", northbound), "Fri Sun", northbound)
+    expect_train_1(ann, put_train(ann, 1, northbound), all_week, northbound)
+  })
+}
+
+test "days that are empty, repeated or misspelled change nothing, and a removed train has none" {
+  with_draft(ann => {
+    _ = put_on(ann, 1, "Mon", northbound)
+    for bad in [`[]`, `["Mon","Mon"]`, `["Monday"]`, `["Tue","mon"]`, `[0]`, `"Mon"`, `null`] {
+      body = "\{\"calls\":{calls_json(southbound)},\"days\":{bad}}"
+      expect ann.put("/versions/1/trains/1", body).status() == 400
+      expect ann.get("/versions/1/trains/1").body == train_json(northbound, "Mon")
+    }
+
+    expect ann.delete("/versions/1/trains/1").body
+      == `{"calls":[],"days":[],"discarded_reports":[]}`
+  })
+}
+
+test "a shift moves the days when the first arrival crosses midnight, and only then" {
+  with_draft(ann => {
+    _ = put_on(ann, 1, "Mon Sun", ["KGX 0 23:00:00 23:59:00", "YRK 4 23:59:30 23:59:40"])
+    late: [Str] = ["KGX 0 23:59:59 00:58:59", "YRK 4 00:59:29 00:59:39"]
+    early: [Str] = ["KGX 0 00:00:00 00:59:00", "YRK 4 00:59:30 00:59:40"]
+    expect_train_1(ann, shift(ann, 1, 3_599), "Mon Sun", late)
+    expect_train_1(ann, shift(ann, 1, 1), "Mon Tue", early)
+    expect_train_1(ann, shift(ann, 1, -1), "Mon Sun", late)
+    expect_train_1(ann, shift(ann, 1, -15 * 86_400), "Sat Sun", late)
+
+    // Together these are one second back.
+    _ = shift(ann, 1, Int.max_value())
+    _ = shift(ann, 1, Int.min_value())
+    expect_train_1(ann, shift(ann, 1, 2), "Mon Sun", early)
   })
 }
 
@@ -480,6 +539,7 @@ const writes_to_version_1: [Sql] = [
   "insert into train values (1, 3)",
   "insert into train_call values (1, 1, 3, 'PBO', '1', '09:00', '09:00')",
   "update train_call set platform = '9' where version_id = 1",
+  "update train_call set days = '1000000' where version_id = 1",
   "delete from train_call where version_id = 1 and position = 2",
   "delete from train where version_id = 1 and number = 2",
 ]
@@ -1025,14 +1085,15 @@ type Expected {
 
 fn Expected.id(self, pick: model.Pick) -> Int { pick % @versions.size + 1 }
 
-// Checks the reply to an edit that should leave the train with `calls`, which is none if it needs
-// a train that isn't there.
-fn Expected.check_edit(edit self, reply: Reply, id: Int, number: Int, calls: List<model.Call>?) {
+// Checks the reply to an edit that should leave `train`, which is none if it needs a train that
+// isn't there.
+fn Expected.check_edit(edit self, reply: Reply, id: Int, number: Int, train: model.Train?) {
   edit version = @versions[id - 1]
   if version.is_published {
     expect reply.status() == 409
-  } else if calls is some(wanted) {
-    expect reply.status() == 200 and reply.json_at("calls") == model.calls_json(wanted)
+  } else if train is some(wanted) {
+    expect reply.status() == 200 and reply.json_at("calls") == model.calls_json(wanted.calls)
+    expect reply.json_at("days") == model.days_json(wanted.days())
     expect discarded(reply) == version.save(number, wanted, @windows)
   } else {
     expect reply.status() == 404
@@ -1042,21 +1103,17 @@ fn Expected.check_edit(edit self, reply: Reply, id: Int, number: Int, calls: Lis
 fn Expected.act(edit self, client: TestClient, action: model.Action) {
   match action {
     :put(pick, number, new) => {
-      (id, calls) = (@id(pick), new.map(call => call.call()))
-      body = "\{\"calls\":{model.calls_json(calls)}}"
-      @check_edit(client.put("/versions/{id}/trains/{number}", body), id, number, calls)
+      id = @id(pick)
+      @check_edit(client.put("/versions/{id}/trains/{number}", new.json()), id, number, new.train())
     }
-    :shift(pick, number, offset) => {
-      (id, seconds) = (@id(pick), offset.seconds())
-      moved = @versions[id - 1].trains.get(number).map(calls => {
-        calls.map(call => model.Call { ..call, arrival: call.arrival + seconds })
-      })
-
+    :shift(pick, number, offset, days) => {
+      (id, seconds) = (@id(pick), offset.seconds() + days * 86_400)
+      moved = @versions[id - 1].trains.get(number).map(train => train.shifted(seconds))
       @check_edit(shift(client, number, seconds, id), id, number, moved)
     }
     :remove(pick, number) => {
       id = @id(pick)
-      left = @versions[id - 1].trains.get(number).map(_ => List<model.Call>())
+      left = @versions[id - 1].trains.get(number).map(_ => model.Train {})
       @check_edit(client.delete("/versions/{id}/trains/{number}"), id, number, left)
     }
     :set_window(station, length) => {
@@ -1084,9 +1141,8 @@ fn Expected.act(edit self, client: TestClient, action: model.Action) {
 fn Expected.compare(self, client: TestClient) {
   for index, version in @versions {
     id = index + 1
-    expect all_trains(client, id) == version.trains.keys().sorted().map(number => {
-      (number, "\{\"calls\":{model.calls_json(version.trains[number])}}")
-    })
+    expect all_trains(client, id)
+      == version.trains.keys().sorted().map(number => { (number, version.trains[number].json()) })
 
     for i, code in model.stations {
       expect report(client, code, id).body == version.report_json(id, code, @windows[i])
@@ -1099,14 +1155,14 @@ fn Expected.compare(self, client: TestClient) {
 type Actions = List<model.Action> where 6 <= it.size <= 14
 
 test "after any edits, the trains, reports and discards are those of a plain model" (
-  trains: [model.NewCalls; 3],
+  trains: [model.NewTrain; 3],
   actions: Actions,
 ) {
   set_time_limit(10m)
   with_draft(ann => {
     // It starts with two drafts that have trains, so that few edits are refused.
     var expected = Expected {}
-    for i, calls in trains { expected.act(ann, :put(0, 8 + i, calls)) }
+    for i, train in trains { expected.act(ann, :put(0, 8 + i, train)) }
     expected.act(ann, :add_version(some(0)))
     expected.compare(ann)
 

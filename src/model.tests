@@ -2,6 +2,7 @@
 // spec, and shares no code with the server.
 
 const day = 86_400
+const week = 7 * day
 
 pub const stations: [Str] = ["KGX", "YRK"]
 
@@ -48,9 +49,16 @@ pub type Pick = Int where 0 <= it <= 5
 pub data NewCall { station: Station, is_platform_1: Bool, arrival: Offset, dwell: Length }
 pub type NewCalls = List<NewCall> where 1 <= it.size <= 3
 
+// Monday is 0.
+pub type Day = Int where 0 <= it <= 6
+pub type SomeDays = List<Day> where 1 <= it.size <= 7
+pub type WholeDays = Int where -8 <= it <= 8
+
+pub data NewTrain { calls: NewCalls, days: SomeDays? }
+
 pub type Action =
-  | put(Pick, Number, NewCalls)
-  | shift(Pick, Number, Offset)
+  | put(Pick, Number, NewTrain)
+  | shift(Pick, Number, Offset, WholeDays)
   | remove(Pick, Number)
   | set_window(Station, Length)
   | add_version(Pick?)
@@ -60,7 +68,7 @@ pub type Action =
 
 pub data Call { station: Text, platform: Int, arrival: Int, dwell: Int }
 
-pub fn NewCall.call(self) -> Call {
+fn NewCall.call(self) -> Call {
   Call {
     station: stations[@station],
     platform: if @is_platform_1 { 1 } else { 2 },
@@ -98,6 +106,47 @@ fn seconds_apart(a: Call, b: Call) -> Int {
   least
 }
 
+// ## Trains
+
+pub const day_names: [Str] = ["Mon", "Tue", "Wed", "Thu", "Fri", "Sat", "Sun"]
+
+pub fn days_json(days: [Int]) -> Text { "[{days.map(d => "\"{day_names[d]}\"").join(",")}]" }
+
+// Lists the days of these times, which are seconds since a Monday began.
+fn days_of(times: [Int]) -> List<Int> { times.map(time => time.floor_mod(week) / day).sorted() }
+
+// `starts` has the time of each run's first arrival. A train that's been removed has neither.
+pub data Train { starts: List<Int> = [], calls: List<Call> = [] }
+
+// The days are in no order.
+fn NewTrain.sent_days(self) -> List<Int> {
+  drawn = @days else return [0, 1, 2, 3, 4, 5, 6]
+  Set.of(drawn.map(d => Int(d))).keys()
+}
+
+pub fn NewTrain.json(self) -> Text {
+  days = if @days is none { "" } else { ",\"days\":{days_json(@sent_days())}" }
+  "\{\"calls\":{calls_json(@train().calls)}{days}}"
+}
+
+pub fn NewTrain.train(self) -> Train {
+  calls = @calls.map(call => call.call())
+  Train { starts: @sent_days().map(d => d * day + calls[0].arrival.floor_mod(day)), calls }
+}
+
+pub fn Train.days(self) -> List<Int> { days_of(@starts) }
+
+pub fn Train.json(self) -> Text {
+  "\{\"calls\":{calls_json(@calls)},\"days\":{days_json(@days())}}"
+}
+
+pub fn Train.shifted(self, seconds: Int) -> Train {
+  Train {
+    starts: @starts.map(start => start + seconds),
+    calls: @calls.map(call => Call { ..call, arrival: call.arrival + seconds }),
+  }
+}
+
 // ## Versions and their reports
 
 data Visit { train: Int, position: Int, call: Call }
@@ -108,12 +157,12 @@ fn Visit.json(self) -> Text {
 
 fn Visit.cells(self) -> Text { "{@train},{@position},{@call.arrives()},{@call.departs()}" }
 
-pub data Version { is_published: Bool = false, trains: Map<Int, List<Call>> = Map() }
+pub data Version { is_published: Bool = false, trains: Map<Int, Train> = Map() }
 
 fn Version.visits(self, station: Str) -> List<Visit> {
   var visits = List<Visit>()
   for train in @trains.keys().sorted() {
-    for index, call in @trains[train] {
+    for index, call in @trains[train].calls {
       if call.station == station { visits.push(Visit { train, position: index + 1, call }) }
     }
   }
@@ -158,11 +207,11 @@ pub fn Version.report_lines(self, station: Str, window: Int) -> List<Text> {
   })
 }
 
-// Gives a train these calls, or removes it if there are none. Returns the stations whose reports
-// that has to discard.
-pub fn Version.save(edit self, train: Int, calls: [Call], windows: [Int]) -> List<Text> {
+// Saves a train, or removes it if it has no calls. Returns the stations whose reports that has to
+// discard.
+pub fn Version.save(edit self, train: Int, new: Train, windows: [Int]) -> List<Text> {
   before = copy self
-  if calls.is_empty() { _ = @trains.swap_remove(train) } else { @trains[train] = copy calls }
+  if new.calls.is_empty() { _ = @trains.swap_remove(train) } else { @trains[train] = copy new }
 
   var discarded = List<Text>()
   for i, station in stations {

@@ -6,7 +6,7 @@ import server/db { Tx }
 import ./access
 import ./conflicts { Conflict }
 import ./stations { Station }
-import ./timetable { Call, StationCall, StationCode, TrainNumber, Window }
+import ./timetable { StationCall, StationCode, TrainNumber, WeeklyCall, Window }
 
 // These bound a report's time and its size, which both grow with the square of the calls.
 const max_station_calls = 5_000
@@ -102,7 +102,7 @@ pub fn follow_edit(
   version_id: Int,
   station: Station,
   train: TrainNumber,
-  before: [Call],
+  before: [WeeklyCall],
 ) -> Bool {
   claim if succeeds {
     any calls_at(_, version, code) returned calls {
@@ -138,7 +138,7 @@ pub fn follow_edit(
 fn edit_discards(
   station: Station,
   train: TrainNumber,
-  before: [Call],
+  before: [WeeklyCall],
   calls: [StationCall],
 ) -> Bool {
   conflicts.must_discard(
@@ -159,7 +159,7 @@ pub fn discard_all(edit tx: Tx) { cached.forget_everyones<ReportOf, Text>(edit t
 spec fn is_edit_of(
   station: StationCode,
   train: TrainNumber,
-  before: [Call],
+  before: [WeeklyCall],
   old_calls: [StationCall],
   new_calls: [StationCall],
 ) -> Bool {
@@ -183,7 +183,7 @@ spec fn is_near_a_call(window: Window, train: TrainNumber, calls: [StationCall])
 pub proof fn only_a_nearby_call_discards(
   station: Station,
   train: TrainNumber,
-  before: [Call],
+  before: [WeeklyCall],
   old_calls: [StationCall],
   new_calls: [StationCall],
 ) {
@@ -198,7 +198,7 @@ pub proof fn only_a_nearby_call_discards(
 pub proof fn a_kept_report_is_still_right(
   station: Station,
   train: TrainNumber,
-  before: [Call],
+  before: [WeeklyCall],
   old_calls: [StationCall],
   new_calls: [StationCall],
   stored: List<Conflict>,

@@ -1,12 +1,17 @@
 import ./clock { Time }
+import ./timetable { Call }
+import ./week { Days, every_day }
 
 const york = Station { code: "YRK", clearance_seconds: 60 }
 
-fn call(station: StationCode, seconds: clock.Second) -> Call {
-  Call { station, platform: "4", arrival: Time { seconds }, departure: Time { seconds } }
+fn call(station: StationCode, seconds: clock.Second) -> WeeklyCall {
+  WeeklyCall {
+    call: Call { station, platform: "4", arrival: Time { seconds }, departure: Time { seconds } },
+    days: Days.of(every_day),
+  }
 }
 
-fn at_york(train: TrainNumber, calls: [Call]) -> List<StationCall> {
+fn at_york(train: TrainNumber, calls: [WeeklyCall]) -> List<StationCall> {
   timetable.calls_at("YRK", train, calls)
 }
 

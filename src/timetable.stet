@@ -2,6 +2,7 @@
 import json { Json }
 import sql { Row }
 import ./clock { Stay, Time }
+import ./week { Days, Runs }
 
 // Only capitals are allowed, so that one place can't go by two spellings.
 fn is_code(text: Str) -> Bool {
@@ -31,16 +32,23 @@ pub data Call is Json, Row {
   departure: Time,
 }
 
+fn Call.stay(self) -> Stay { Stay { arrival: @arrival, departure: @departure } }
+
 fn Call.shifted(self, seconds: Int) -> Call {
   Call { ..self, arrival: @arrival.shifted(seconds), departure: @departure.shifted(seconds) }
 }
 
-// Returns a train's calls, moved round the clock.
-pub fn shifted(calls: [Call], seconds: Int) -> List<Call> {
-  claim result.size == calls.size
-  claim every i in 0..calls.size { is_moved_by(seconds, calls[i], result[i]) }
+// A train as a planner gives it. It makes a run for each of its `days`, on which its first call
+// arrives.
+pub data Schedule { days: Days, calls: List<Call> } where not calls.is_empty()
 
-  calls.map(call => call.shifted(seconds))
+// Returns the train with every run moved round the week.
+pub fn Schedule.shifted(self, seconds: Int) -> Schedule {
+  claim result.calls.size == @calls.size
+  claim every i in 0..@calls.size { is_moved_by(seconds, @calls[i], result.calls[i]) }
+
+  first = Runs { stay: @calls[0].stay(), days: @days }
+  Schedule { days: first.shifted(seconds).days, calls: @calls.map(call => call.shifted(seconds)) }
 }
 
 // Both times have moved by `seconds`, modulo one day, and nothing else has changed.
@@ -51,9 +59,36 @@ spec fn is_moved_by(seconds: Int, was: Call, now: Call) -> Bool {
 }
 
 // The harm to rule out: a planner can't take a shift back.
-pub proof fn a_shift_can_be_undone(calls: [Call], seconds: Int, back: Int) {
+pub proof fn a_shift_can_be_undone(train: Schedule, seconds: Int, back: Int) {
   require seconds + back == 0
-  claim shifted(shifted(calls, seconds), back) == calls
+  claim train.shifted(seconds).shifted(back) == train
+}
+
+// A call as it's stored, with the days on which it arrives. So a station's report doesn't have to
+// load its trains' calls at other stations.
+pub data WeeklyCall is Row { call: Call, days: Days }
+
+// Midnight has passed whenever a time is earlier than the one before it.
+fn midnights_between(call: Call, next: Call) -> Int {
+  Int(call.departure.seconds < call.arrival.seconds)
+    + Int(next.arrival.seconds < call.departure.seconds)
+}
+
+// Works out the days on which each call arrives.
+pub fn Schedule.weekly_calls(self) -> List<WeeklyCall> {
+  var found: List<WeeklyCall> = [WeeklyCall { call: @calls[0], days: @days }]
+  for i in 1..@calls.size {
+    midnights = midnights_between(@calls[i - 1], @calls[i])
+    found.push(WeeklyCall { call: @calls[i], days: found[i - 1].days.later(midnights) })
+  }
+
+  found
+}
+
+// Returns the train that has these calls, or none if there aren't any.
+pub fn Schedule.of(calls: [WeeklyCall]) -> Schedule? {
+  first = try calls.first()
+  Schedule { days: first.days, calls: calls.map(weekly => weekly.call) }
 }
 
 // A call as its station sees it. `position` is its place among its train's calls, from 1.
@@ -73,13 +108,17 @@ pub fn StationCall.is_before(self, other: StationCall) -> Bool {
 }
 
 // Returns those of a train's calls that are at one station.
-pub fn calls_at(station: StationCode, train: TrainNumber, calls: [Call]) -> List<StationCall> {
+pub fn calls_at(
+  station: StationCode,
+  train: TrainNumber,
+  calls: [WeeklyCall],
+) -> List<StationCall> {
   claim every call: StationCall { result.has(call) == is_call_at(station, train, calls, call) }
 
   var found = List<StationCall>()
-  for index, call in calls {
-    if call.station != station { continue }
-    Call { platform, arrival, departure, .. } = call
+  for index, weekly in calls {
+    if weekly.call.station != station { continue }
+    Call { platform, arrival, departure, .. } = weekly.call
     found.push(StationCall { train, position: index + 1, platform, arrival, departure })
   }
 
@@ -90,11 +129,11 @@ pub fn calls_at(station: StationCode, train: TrainNumber, calls: [Call]) -> List
 pub spec fn is_call_at(
   station: StationCode,
   train: TrainNumber,
-  calls: [Call],
+  calls: [WeeklyCall],
   call: StationCall,
 ) -> Bool {
   if call.train != train or not (1 <= call.position <= calls.size) { return false }
-  own = calls[call.position - 1]
+  own = calls[call.position - 1].call
   own.station == station
     and own.platform == call.platform
     and own.arrival == call.arrival

@@ -8,13 +8,14 @@ import server/db_group
 import server/row_ids
 import ./reports
 import ./stations
-import ./timetable { Call, StationCode, TrainNumber }
+import ./timetable { Call, Schedule, StationCode, TrainNumber, WeeklyCall }
 import ./versions
+import ./week { Day }
 
 data TrainRow is Row {}
 
 // The calls' keys are their positions in the train.
-type Train { row: TrainRow? = none, calls: Map<Int, Call> = Map() }
+type Train { row: TrainRow? = none, calls: Map<Int, WeeklyCall> = Map() }
 
 fn Train.tables(edit self, edit tables: db_group.Tables) {
   tables.row("train (version_id, number)", edit @row)
@@ -26,11 +27,11 @@ fn Train.is_whole(self) -> Bool {
 }
 
 // The train has these calls and no others, at positions 1, 2 and so on.
-spec fn Train.has_calls(self, calls: [Call]) -> Bool {
+spec fn Train.has_calls(self, calls: [WeeklyCall]) -> Bool {
   @calls.size == calls.size and every i in 0..calls.size { @calls.get(i + 1) == some(calls[i]) }
 }
 
-fn Train.with_calls(calls: [Call]) -> Train {
+fn Train.with_calls(calls: [WeeklyCall]) -> Train {
   claim result.is_whole()
   claim result.has_calls(calls)
 
@@ -39,7 +40,7 @@ fn Train.with_calls(calls: [Call]) -> Train {
   train
 }
 
-fn Train.calls_in_order(self) -> List<Call> {
+fn Train.calls_in_order(self) -> List<WeeklyCall> {
   claim if @is_whole() { @has_calls(result) }
 
   entries = @calls.entry_list().sorted_by(entry => entry.key)
@@ -64,40 +65,48 @@ proof fn rising_positions_have_no_gap(positions: [Int]) {
 }
 
 // The harm to rule out: saving a train and loading it loses, repeats or reorders a call.
-pub proof fn calls_come_back_as_given(calls: [Call]) {
+pub proof fn calls_come_back_as_given(calls: [WeeklyCall]) {
   claim Train.with_calls(calls).calls_in_order() == calls
 }
 
-// Gives the train the calls that `change` makes of its own, and returns those that it had.
+fn calls_of(train: Schedule?) -> List<WeeklyCall> { train?.weekly_calls() else [] }
+
+// Makes the train what `change` makes of it, and returns the calls that it had. Every call's days
+// are worked out afresh, since a time at one station can move the later calls a day on.
 fn Train.change_calls(
   edit self,
-  change: pure fn([Call]) -> List<Call> fails error.Error,
-) -> List<Call> {
+  change: pure fn(Schedule?) -> Schedule? fails error.Error,
+) -> List<WeeklyCall> {
   claim if succeeds and (old self).is_whole() { (old self).has_calls(result) }
-  claim if succeeds { @is_whole() and @has_calls(change(result)) }
+  claim if succeeds {
+    @is_whole() and @has_calls(calls_of(change(Schedule.of(result))))
+  }
 
   before = @calls_in_order()
-  self = Train.with_calls(change(before))
+  self = Train.with_calls(calls_of(change(Schedule.of(before))))
   before
 }
 
 // The train as an edit left it, and the stations whose reports that discarded.
-pub data Edited is Json { calls: List<Call>, discarded_reports: List<StationCode> }
-pub Edited is row_ids.Searchable { skip calls, discarded_reports }
+pub data Edited is Json { calls: List<Call>, days: List<Day>, discarded_reports: List<StationCode> }
+pub Edited is row_ids.Searchable { skip calls, days, discarded_reports }
 
-// Replaces a draft's train by what `change` makes of its calls. A train with no calls is one that
-// doesn't exist, so this also adds and removes trains.
+// Replaces a draft's train by what `change` makes of it. A train that doesn't exist is none, so
+// this also adds and removes trains.
 pub fn apply(
   edit tx: Tx,
   version_id: Int,
   number: TrainNumber,
-  change: pure fn([Call]) -> List<Call> fails error.Error,
+  change: pure fn(Schedule?) -> Schedule? fails error.Error,
 ) -> Edited {
   // It saves this train and no other, and the reply has what was saved.
   claim never uses Db.write except [save, stations.lock, reports.follow_edit]
   claim before save(_, version, train, _) { version == version_id and train == number }
   claim if succeeds {
-    any save(_, _, _, _) returned saved { result.calls == saved.after }
+    any save(_, _, _, _) returned saved {
+      result.calls == saved.after.map(weekly => weekly.call)
+        and result.days == if saved.after.is_empty() { [] } else { saved.after[0].days.list() }
+    }
   }
 
   // The reports follow whatever was saved.
@@ -112,21 +121,22 @@ pub fn apply(
   versions.lock_draft(edit tx, version_id)
   saved = save(edit tx, version_id, number, change)
   discarded_reports = follow_at_stations(edit tx, version_id, number, saved)
-  Edited { calls: saved.after, discarded_reports }
+  train = Schedule.of(saved.after) else return Edited { calls: [], days: [], discarded_reports }
+  Edited { calls: train.calls, days: train.days.list(), discarded_reports }
 }
 
 // A train's calls on each side of an edit.
-data Saved { before: List<Call>, after: List<Call> }
+data Saved { before: List<WeeklyCall>, after: List<WeeklyCall> }
 
 fn save(
   edit tx: Tx,
   version_id: Int,
   number: TrainNumber,
-  change: pure fn([Call]) -> List<Call> fails error.Error,
+  change: pure fn(Schedule?) -> Schedule? fails error.Error,
 ) -> Saved {
   // It passes on all of the calls that the train had, and all of those that were stored.
   claim if succeeds {
-    any db_group.update<Train, List<Call>>(_, _, _, _, _, _) returned (had, stored) {
+    any db_group.update<Train, List<WeeklyCall>>(_, _, _, _, _, _) returned (had, stored) {
       result.before == had and result.after == stored.calls_in_order()
     }
   }
@@ -153,8 +163,10 @@ fn follow_at_stations(
 ) -> List<StationCode> {
   // No station is left out, even one that the train has left.
   claim if succeeds {
-    every call in saved.before + saved.after {
-      any reports.follow_edit(_, _, station, _, _) returned _ { station.code == call.station }
+    every weekly in saved.before + saved.after {
+      any reports.follow_edit(_, _, station, _, _) returned _ {
+        station.code == weekly.call.station
+      }
     }
   }
 
@@ -162,7 +174,7 @@ fn follow_at_stations(
     version == version_id and train == number and calls == saved.before
   }
 
-  codes = Set.of((saved.before + saved.after).map(call => call.station)).keys()
+  codes = Set.of((saved.before + saved.after).map(weekly => weekly.call.station)).keys()
   var discarded = List<StationCode>()
   for station in stations.lock(edit tx, codes) {
     if reports.follow_edit(edit tx, version_id, station, number, saved.before) {

@@ -1,7 +1,10 @@
 import ./clock { Time }
+import ./week { Days, every_day }
 
-fn call_at(seconds: clock.Second) -> Call {
-  Call { station: "YRK", platform: "4", arrival: Time { seconds }, departure: Time { seconds } }
+fn call_at(seconds: clock.Second) -> WeeklyCall {
+  time = Time { seconds }
+  call = Call { station: "YRK", platform: "4", arrival: time, departure: time }
+  WeeklyCall { call, days: Days.of(every_day) }
 }
 
 test "calls are ordered by position, and not by their times or the order of loading" {

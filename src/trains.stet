@@ -7,9 +7,10 @@ import server/http { SignedIn }
 import server/owned
 import server/verbs { Verbs }
 import ./access
-import ./timetable { Call, TrainNumber }
+import ./timetable { Call, Schedule, TrainNumber, WeeklyCall }
 import ./train_edits { Edited }
 import ./versions
+import ./week { Day, Days, every_day }
 
 pub fn add_routes(edit router: http.Router<Text>) {
   router.query("GET /versions/:id/trains", list_trains)
@@ -34,23 +35,31 @@ fn list_trains(
 const max_calls = 200
 
 type Calls = List<Call> where 1 <= it.size <= max_calls, "must have 1 to 200 calls"
-data Train is Json { calls: Calls }
+
+type DayList = List<Day>
+  where not it.is_empty() and Set.of(it).size == it.size, "must have 1 to 7 days, with no repeats"
+
+data Train is Json { calls: Calls, days: DayList = every_day }
 
 fn show_train(_: SignedIn<Text>, edit tx: Tx, id: Int, number: TrainNumber) -> Train {
-  calls =
-    tx.all<Call>("select * from {access.calls_in(id)} where train = {number} order by position")
-  if calls.is_empty() { fail error.not_found() }
-  Train { calls }
+  calls = tx.all<WeeklyCall>(
+    "select * from {access.calls_in(id)} where train = {number} order by position"
+  )
+  train = error.found(Schedule.of(calls))
+  Train { calls: train.calls, days: train.days.list() }
 }
 
 fn put_train(_: SignedIn<Text>, edit tx: Tx, id: Int, number: TrainNumber, new: Train) -> Edited {
-  train_edits.apply(edit tx, id, number, _ => new.calls)
+  train_edits.apply(edit tx, id, number, _ => Schedule {
+    days: Days.of(new.days),
+    calls: new.calls,
+  })
 }
 
 fn remove_train(_: SignedIn<Text>, edit tx: Tx, id: Int, number: TrainNumber) -> Edited {
-  train_edits.apply(edit tx, id, number, calls => {
-    if calls.is_empty() { fail error.not_found() }
-    []
+  train_edits.apply(edit tx, id, number, train => {
+    if train is none { fail error.not_found() }
+    none
   })
 }
 
@@ -63,8 +72,5 @@ fn shift_train(
   number: TrainNumber,
   shift: Shift,
 ) -> Edited {
-  train_edits.apply(edit tx, id, number, calls => {
-    if calls.is_empty() { fail error.not_found() }
-    timetable.shifted(calls, shift.seconds)
-  })
+  train_edits.apply(edit tx, id, number, train => error.found(train).shifted(shift.seconds))
 }

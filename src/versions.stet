@@ -57,8 +57,8 @@ fn copy_trains(edit tx: Tx, source_id: Int, new_id: Int) {
     """)
   tx.execute("""
     insert into {access.writable_calls()}
-      (version_id, train, position, station, platform, arrival, departure)
-    select {new_id}, train, position, station, platform, arrival, departure
+      (version_id, train, position, station, platform, arrival, departure, days)
+    select {new_id}, train, position, station, platform, arrival, departure, days
     from {access.calls_in(source_id)}
     """)
 }

@@ -27,6 +27,22 @@ pub const every_day: List<Day> = List.filled_by(7, number => Day { number })
 // One to seven days of the week.
 pub data Days { flags: [Bool; 7] } where flags.has(true)
 
+// They're stored as a digit for each day from Monday, so 1111100 is the weekdays.
+pub Days is Shown {
+  fn text(self) -> Text {
+    @flags.map(flag => if flag { "1" } else { "0" }).join("")
+  }
+}
+
+pub Days is FromText {
+  fn read(text: Str) -> Days? {
+    digits = text.bytes
+    if digits.size != 7 or not digits.all(digit => digit is '0' | '1') { return none }
+    flags: [Bool; 7] = arrays.filled_by(number => digits[number] == '1')
+    if flags.has(true) { Days { flags } } else { none }
+  }
+}
+
 pub fn Days.has(self, number: DayNumber) -> Bool { @flags[number] }
 
 pub fn Days.of(days: [Day]) -> Days {
@@ -57,6 +73,12 @@ pub fn Days.later(self, count: Int) -> Days {
 
 // A stay that's made every week, once for each of the days on which it arrives.
 pub data Runs { stay: Stay, days: Days }
+
+// Moves every run round the week, so the days move whenever the arrival crosses midnight.
+pub fn Runs.shifted(self, seconds: Int) -> Runs {
+  midnights = (@stay.arrival.seconds + seconds.floor_mod(week)) / day
+  Runs { stay: @stay.shifted(seconds), days: @days.later(midnights) }
+}
 
 // Returns the seconds between two runs that arrive on these days, whichever way round the week is
 // shorter, or 0 if they overlap.

@@ -24,6 +24,16 @@ test "anything else isn't a day" {
   expect Day.read(each("", "mon", "MON", "Monday", "Mon ", "Mo", "0")) is none
 }
 
+test "days read back as they're stored, and nothing else is taken for them" {
+  for bits in 1..128 {
+    digits = bits.to_radix(2, 7)
+    expect Days.read(digits) is some(stored) and "{stored}" == digits
+  }
+
+  expect "{days("Mon Tue Sat")}" == "1100010"
+  expect ["", "0000000", "111111", "11111111", "1111112"].all(text => Days.read(text) is none)
+}
+
 test "days move round the week, either way and any number of times" {
   expect days("Fri Sun").later(1) == days("Mon Sat")
   expect days("Mon Sat").later(-15) == days("Fri Sun")
