@@ -1,17 +1,25 @@
 // Which of a station's calls conflict.
-import json { Json }
 import ./clock
 import ./timetable { StationCall, Window }
+import ./week
 
-// `distance_seconds` is 0 if the two are on the platform at once.
-pub data Conflict is Json { first: StationCall, second: StationCall, distance_seconds: Int }
+// `distance_seconds` is the least over all their runs, and 0 if two are on the platform at once.
+pub data Conflict { first: StationCall, second: StationCall, distance_seconds: Int }
 
 pub fn are_sorted(calls: [StationCall]) -> Bool {
   every i in 1..calls.size { calls[i - 1].is_before(calls[i]) }
 }
 
+// This goes by the time of day alone.
 fn are_within(window: Window, a: StationCall, b: StationCall) -> Bool {
   clock.distance(a.stay(), b.stay()) < window
+}
+
+// The time of day is quicker to compare than the runs, and rules out most pairs.
+fn are_in_conflict(window: Window, a: StationCall, b: StationCall) -> Bool {
+  a.platform == b.platform
+    and are_within(window, a, b)
+    and week.distance(a.runs(), b.runs()) < window
 }
 
 // Returns the conflicts among one station's calls, in a report's order. It stops when it has found
@@ -49,12 +57,12 @@ fn find_call_by_call(calls: [StationCall], window: Window, most: Size) -> List<C
       }
 
       second = calls[j]
-      if first.platform == second.platform and are_within(window, first, second) {
+      if are_in_conflict(window, first, second) {
         if found.size == most { return found }
         found.push(Conflict {
           first,
           second,
-          distance_seconds: clock.distance(first.stay(), second.stay()),
+          distance_seconds: week.distance(first.runs(), second.runs()),
         })
       }
     }
@@ -96,11 +104,15 @@ spec fn precedes(a: StationCall, b: StationCall) -> Bool {
   a.train < b.train or (a.train == b.train and a.position < b.position)
 }
 
-pub spec fn distance_between(a: StationCall, b: StationCall) -> Int {
-  clock.distance(
-    clock.Stay { arrival: a.arrival, departure: a.departure },
-    clock.Stay { arrival: b.arrival, departure: b.departure },
-  )
+pub spec fn runs_of(call: StationCall) -> week.Runs {
+  week.Runs {
+    stay: clock.Stay { arrival: call.arrival, departure: call.departure },
+    days: call.days,
+  }
+}
+
+spec fn distance_between(a: StationCall, b: StationCall) -> Int {
+  week.distance(runs_of(a), runs_of(b))
 }
 
 // A pair is named one way round only, with the lower train number first.
@@ -148,11 +160,11 @@ pub proof fn sharing_a_platform_is_reported(
   most: Size,
   a: StationCall,
   b: StationCall,
-  second: clock.Second,
+  second: week.Second,
 ) {
   require are_sorted(calls)
   require calls.has(a), calls.has(b), a.train < b.train, a.platform == b.platform
-  require clock.holds(a.stay(), second), clock.holds(b.stay(), second)
+  require week.holds(a.runs(), second), week.holds(b.runs(), second)
   claim find(calls, window, most).size == most
     or any conflict in find(calls, window, most) { conflict.first == a and conflict.second == b }
 }
@@ -181,10 +193,14 @@ pub proof fn two_trains_conflicts_are_together(
 
 // ## When a report may be kept
 
-// One of a train's calls is within the window of another call, on whatever platform.
+pub spec fn distance_by_time_of_day(a: StationCall, b: StationCall) -> Int {
+  clock.distance(runs_of(a).stay, runs_of(b).stay)
+}
+
+// One of a train's calls is within the window of another call, on whatever platform and days.
 spec fn has_neighbor(window: Window, own: [StationCall], others: [StationCall]) -> Bool {
   any call in own, other in own + others {
-    (other != call or others.has(other)) and distance_between(call, other) < window
+    (other != call or others.has(other)) and distance_by_time_of_day(call, other) < window
   }
 }
 

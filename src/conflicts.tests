@@ -1,4 +1,5 @@
 import ./clock { Time }
+import ./week { Day, Days, every_day }
 
 fn call(train: Int, platform: Str, arrival: Str, departure: Str, position: Int = 1) -> StationCall {
   StationCall {
@@ -7,6 +8,7 @@ fn call(train: Int, platform: Str, arrival: Str, departure: Str, position: Int =
     platform,
     arrival: Time.read(arrival) else panic("not a time"),
     departure: Time.read(departure) else panic("not a time"),
+    days: Days.of(every_day),
   }
 }
 
@@ -49,6 +51,16 @@ test "two calls of one train can conflict" {
   expect pairs(calls, 90) == [(7, 7, 60)]
 }
 
+fn StationCall.only_on(self, day: Str) -> StationCall {
+  StationCall { ..self, days: Days.of([Day.read(day) else panic("not a day")]) }
+}
+
+test "pairs that never meet don't count towards the limit" {
+  days: List<Str> = ["Mon", "Tue", "Wed", "Wed"]
+  calls = List.filled_by(4, i => call(i, "4", "10:00:00", "10:01:00").only_on(days[i]))
+  expect pairs(calls, 60, most: 1) == [(2, 3, 0)]
+}
+
 test "an edit discards a report if its old or its new call is near another, even over midnight" {
   others = [call(1, "4", "00:01:00", "00:03:00")]
   (near, far) = ([call(2, "4", "23:55:00", "23:58:00")], [call(2, "4", "23:55:00", "23:57:00")])
@@ -57,8 +69,14 @@ test "an edit discards a report if its old or its new call is near another, even
   expect not must_discard(240, others, far, far) and not must_discard(240, [], near, far)
 }
 
-test "the other call may be on another platform, or the train's own" {
+test "the other call may be on another platform or day, or the train's own" {
   own = call(2, "4", "10:00:00", "10:01:00")
   expect must_discard(60, [call(1, "5", "10:00:00", "10:01:00")], [], [own])
+  expect must_discard(
+    60,
+    [StationCall { ..own, train: 1 }.only_on("Mon")],
+    [],
+    [own.only_on("Thu")],
+  )
   expect must_discard(60, [], [], [own, StationCall { ..own, position: 2 }])
 }

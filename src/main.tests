@@ -390,8 +390,10 @@ test "a report shows both calls of a conflict across midnight" {
     _ = put_train(ann, 9, ["YRK 4 00:01:00 00:03:00"])
     expect report(ann, "YRK").body
       == `{"version_id":1,"station":"YRK","clearance_seconds":240,"conflicts":[{`
-        + `"first":{"train":9,"position":1,"platform":"4","arrival":"00:01:00","departure":"00:03:00"},`
-        + `"second":{"train":10,"position":2,"platform":"4","arrival":"23:55:00","departure":"23:58:00"},`
+        + `"first":{"train":9,"position":1,"platform":"4","arrival":"00:01:00","departure":"00:03:00",`
+        + `"days":["Mon","Tue","Wed","Thu","Fri","Sat","Sun"]},`
+        + `"second":{"train":10,"position":2,"platform":"4","arrival":"23:55:00","departure":"23:58:00",`
+        + `"days":["Mon","Tue","Wed","Thu","Fri","Sat","Sun"]},`
         + `"distance_seconds":180}]}`
   })
 }
@@ -425,9 +427,9 @@ test "a report downloads as a spreadsheet, with a row for each conflict" {
     expect csv.rows(sheet.body, ',').map(cells => cells.join(",")) == [
       "station,platform,first_train,first_position,first_arrival,first_departure,"
         + "second_train,second_position,second_arrival,second_departure,"
-        + "distance_seconds,clearance_seconds",
-      "YRK,4,9,1,00:01:00,00:03:00,10,2,23:55:00,23:58:00,180,240",
-      "YRK,'1E5,9,2,11:59:00,12:01:00,10,1,12:00:00,12:00:30,0,240",
+        + "distance_seconds,clearance_seconds,first_days,second_days",
+      "YRK,4,9,1,00:01:00,00:03:00,10,2,23:55:00,23:58:00,180,240,{all_week},{all_week}",
+      "YRK,'1E5,9,2,11:59:00,12:01:00,10,1,12:00:00,12:00:30,0,240,{all_week},{all_week}",
     ]
 
     expect download(ann, "KGX").body.lines().size == 1
@@ -504,6 +506,163 @@ test "a copy of a published version is a draft with its own trains and reports" 
     // 3 is the id that the copy itself would get.
     expect ann.post("/versions", `{"name":"July","copy_of":3}`).status() == 404
     expect ann.get("/versions").int_at("items.size") == 2
+  })
+}
+
+// ## Reports and days
+
+// Takes conflicts such as "1/2 [Sat] with 2/1 [Sat Sun] (60)", and checks both forms of the report.
+fn expect_days_at_york(client: TestClient, wanted: [Text], version: Int = 1) {
+  reply = report(client, "YRK", version)
+  in_json = List.filled_by(reply.int_at("conflicts.size"), i => {
+    calls = ["conflicts.{i}.first", "conflicts.{i}.second"].map(call => {
+      days = json.decode<List<Text>>(reply.json_at("{call}.days")).join(" ")
+      "{reply.int_at("{call}.train")}/{reply.int_at("{call}.position")} [{days}]"
+    })
+
+    "{calls.join(" with ")} ({reply.int_at("conflicts.{i}.distance_seconds")})"
+  })
+
+  expect in_json == wanted
+
+  rows = csv.rows(download(client, "YRK", version).body, ',')
+  expect wanted == rows[1..].map(row => {
+    "{row[2]}/{row[3]} [{row[12]}] with {row[6]}/{row[7]} [{row[13]}] ({row[10]})"
+  })
+}
+
+const weekdays: Str = "Mon Tue Wed Thu Fri"
+
+test "a weekday train conflicts with another only on the days that they share" {
+  with_draft(ann => {
+    _ = put_on(ann, 1, weekdays, ["YRK 4 08:00:00 08:02:00"])
+    expect_days_at_york(ann, [])
+    calls: [Str] = ["YRK 4 08:03:00 08:04:00"]
+    expect discarded(put_on(ann, 2, "Sun", calls)) == ["YRK"]
+    expect_days_at_york(ann, [])
+
+    edited = put_on(ann, 2, "Sun Fri", calls)
+    expect edited.json_at("days") == `["Fri","Sun"]` and discarded(edited) == ["YRK"]
+    expect_days_at_york(ann, ["1/1 [Fri] with 2/1 [Fri] (60)"])
+
+    expect put_train(ann, 2, calls).json_at("days") == days_json(all_week)
+    expect_days_at_york(ann, ["1/1 [{weekdays}] with 2/1 [{weekdays}] (60)"])
+  })
+}
+
+test "Sunday night conflicts with Monday morning" {
+  with_draft(ann => {
+    _ = put_on(ann, 1, "Sun", ["YRK 4 23:55:00 23:58:00"])
+    expect_days_at_york(ann, [])
+    for (number, days) in [(2, "Mon"), (3, "Sun")] {
+      _ = put_on(ann, number, days, ["YRK 4 00:01:00 00:03:00"])
+      expect_days_at_york(ann, ["1/1 [Sun] with 2/1 [Mon] (180)"])
+    }
+  })
+}
+
+test "a time at another station can move a call to another day" {
+  with_draft(ann => {
+    _ = put_station(ann, "DON", 240)
+    _ = put_on(ann, 1, "Fri", ["DON 4 23:40:00 23:42:00", "YRK 4 00:10:00 00:12:00"])
+    expect_days_at_york(ann, [])
+    _ = put_on(ann, 2, "Sat", ["YRK 4 00:13:00 00:14:00"])
+    expect_days_at_york(ann, ["1/2 [Sat] with 2/1 [Sat] (60)"])
+
+    edited = put_on(ann, 1, "Fri", ["DON 4 00:01:00 00:02:00", "YRK 4 00:10:00 00:12:00"])
+    expect discarded(edited) == ["YRK"]
+    expect_days_at_york(ann, [])
+  })
+}
+
+test "a report follows a train that's shifted round the week" {
+  with_draft(ann => {
+    late: [Str] = ["YRK 4 23:50:00 23:52:00"]
+    early: [Str] = ["YRK 4 00:10:00 00:12:00"]
+    _ = put_on(ann, 1, "Fri Sun", late)
+    _ = put_on(ann, 2, "Mon", ["YRK 4 00:13:00 00:14:00"])
+    expect_days_at_york(ann, [])
+
+    expect_train_1(ann, shift(ann, 1, 1_200), "Mon Sat", early)
+    expect_days_at_york(ann, ["1/1 [Mon] with 2/1 [Mon] (60)"])
+    expect_train_1(ann, shift(ann, 1, 86_400), "Tue Sun", early)
+    expect_days_at_york(ann, [])
+    expect_train_1(ann, shift(ann, 1, -87_600), "Fri Sun", late)
+    expect_days_at_york(ann, [])
+  })
+}
+
+test "a train that stands overnight holds the next morning, in a copy too, which keeps its days" {
+  with_draft(ann => {
+    overnight: [Str] = ["YRK 4 22:00:00 06:00:00"]
+    _ = put_on(ann, 1, "Sat", overnight)
+    _ = put_on(ann, 2, "Sun", ["YRK 4 05:00:00 05:01:00"])
+    _ = put_on(ann, 3, "Sat", ["YRK 4 05:00:00 05:01:00"])
+    expect copy_version(ann, 1).int_at("id") == 2
+    for version in [1, 2] {
+      expect_days_at_york(ann, ["1/1 [Sat] with 2/1 [Sun] (0)"], version)
+    }
+
+    _ = ann.post("/versions/2/publish", "")
+    expect put_on(ann, 1, "Fri", overnight, version: 2).status() == 409
+    expect ann.get("/versions/2/trains/1").body == train_json(overnight, "Sat")
+    expect all_trains(ann, 2) == all_trains(ann, 1)
+    expect_days_at_york(ann, ["1/1 [Sat] with 2/1 [Sun] (0)"], version: 2)
+  })
+}
+
+test "a pair's distance is the least over its runs, and its days are of every run that conflicts" {
+  with_draft(ann => {
+    _ = put_station(ann, "YRK", 86_400)
+    _ = put_on(ann, 1, "Mon", ["YRK 4 08:00:00 08:01:00"])
+    _ = put_on(ann, 2, "Tue", ["YRK 4 07:00:00 07:01:00"])
+    expect_days_at_york(ann, ["1/1 [Mon] with 2/1 [Tue] (82740)"])
+    _ = put_on(ann, 2, "Mon Tue", ["YRK 4 07:00:00 07:01:00"])
+    expect_days_at_york(ann, ["1/1 [Mon] with 2/1 [Mon Tue] (3540)"])
+  })
+}
+
+test "two calls of one train conflict on different runs, but a call never does with itself" {
+  with_draft(ann => {
+    round_trip: [Str] = [
+      "YRK 4 08:00:00 08:01:00",
+      "KGX 1 20:00:00 20:00:00",
+      "YRK 4 07:58:00 07:59:00",
+    ]
+    _ = put_on(ann, 1, "Mon Wed", round_trip)
+    _ = put_train(ann, 2, ["YRK 5 12:00:00 11:59:59"])
+    expect_days_at_york(ann, [])
+    _ = put_on(ann, 1, "Mon Sun", round_trip)
+    expect_days_at_york(ann, ["1/1 [Mon] with 1/3 [Mon] (60)"])
+  })
+}
+
+// The migrations that had run before trains had days, and README.md's trains as they were stored.
+const steps_before_days = 18
+
+const trains_before_days: [Sql] = [
+  "insert into station values ('YRK', 240)",
+  "insert into timetable_version (name, status) values ('May 2027', 'draft')",
+  "insert into train values (1, 101), (1, 205)",
+  """
+    insert into train_call values
+    (1, 101, 1, 'YRK', '4', '23:55', '23:58'), (1, 205, 1, 'YRK', '4', '00:01', '00:03')
+    """,
+  "update timetable_version set status = 'published'",
+]
+
+test "trains that an older build published run daily, and can be given days in a copy" {
+  steps = database.Migrations.steps[..steps_before_days]
+  test_db.run(main, steps, inserts: trains_before_days, () => {
+    ann = add_planner("ann")
+    late: [Str] = ["YRK 4 23:55:00 23:58:00"]
+    early: [Str] = ["YRK 4 00:01:00 00:03:00"]
+    expect all_trains(ann, 1) == [(101, train_json(late)), (205, train_json(early))]
+    expect_days_at_york(ann, ["101/1 [{all_week}] with 205/1 [{all_week}] (180)"])
+
+    expect copy_version(ann, 1).int_at("id") == 2
+    expect put_on(ann, 101, "Fri", late, version: 2).status() == 200
+    expect_days_at_york(ann, ["101/1 [Fri] with 205/1 [Sat] (180)"], version: 2)
   })
 }
 

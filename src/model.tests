@@ -93,7 +93,7 @@ pub fn calls_json(calls: [Call]) -> Text {
   "[{calls.map(call => "\{\"station\":\"{call.station}\",{call.json_members()}}").join(",")}]"
 }
 
-// The timetable repeats, so this lays `b` out on yesterday, today and tomorrow, and measures along
+// By the time of day alone. This lays `b` out on yesterday, today and tomorrow, and measures along
 // a straight line.
 fn seconds_apart(a: Call, b: Call) -> Int {
   var least = day
@@ -147,12 +147,48 @@ pub fn Train.shifted(self, seconds: Int) -> Train {
   }
 }
 
+// When a call arrives on each of the train's runs. A clock is followed along the calls, and only
+// goes forward.
+fn Train.arrivals(self, index: Int) -> List<Int> {
+  @starts.map(start => {
+    var now = start
+    for i in 0..index {
+      now += @calls[i].dwell
+      now += (@calls[i + 1].arrival - now).floor_mod(day)
+    }
+
+    now.floor_mod(week)
+  })
+}
+
 // ## Versions and their reports
 
-data Visit { train: Int, position: Int, call: Call }
+data Visit { train: Int, position: Int, call: Call, arrivals: List<Int> }
 
-fn Visit.json(self) -> Text {
-  "\{\"train\":{@train},\"position\":{@position},{@call.json_members()}}"
+// The seconds from the run that arrives at `start` to the nearest run of `other`. The timetable
+// repeats, so this lays those out on last week, this week and next.
+fn Visit.gap(self, start: Int, other: Visit) -> Int {
+  var least = week
+  for arrival in other.arrivals {
+    for other_start in [arrival - week, arrival, arrival + week] {
+      gap = max(other_start - (start + @call.dwell), start - (other_start + other.call.dwell))
+      least = min(least, max(gap, 0))
+    }
+  }
+
+  least
+}
+
+fn Visit.distance(self, other: Visit) -> Int {
+  @arrivals.map(start => @gap(start, other)).min() else panic("it has no runs")
+}
+
+fn Visit.days_near(self, other: Visit, window: Int) -> List<Int> {
+  days_of(@arrivals.filter(start => @gap(start, other) < window))
+}
+
+fn Visit.json(self, days: [Int]) -> Text {
+  "\{\"train\":{@train},\"position\":{@position},{@call.json_members()},\"days\":{days_json(days)}}"
 }
 
 fn Visit.cells(self) -> Text { "{@train},{@position},{@call.arrives()},{@call.departs()}" }
@@ -163,36 +199,41 @@ fn Version.visits(self, station: Str) -> List<Visit> {
   var visits = List<Visit>()
   for train in @trains.keys().sorted() {
     for index, call in @trains[train].calls {
-      if call.station == station { visits.push(Visit { train, position: index + 1, call }) }
+      if call.station != station { continue }
+      arrivals = @trains[train].arrivals(index)
+      visits.push(Visit { train, position: index + 1, call, arrivals })
     }
   }
 
   visits
 }
 
-// Every pair of the station's calls that are within the window, on whatever platforms.
-fn Version.near_pairs(self, station: Str, window: Int) -> List<(Visit, Visit)> {
+// Every pair of the station's calls.
+fn Version.pairs(self, station: Str) -> List<(Visit, Visit)> {
   visits = @visits(station)
   var pairs = List<(Visit, Visit)>()
   for i, a in visits {
-    for b in visits[i + 1..] {
-      if seconds_apart(a.call, b.call) < window { pairs.push((a, b)) }
-    }
+    for b in visits[i + 1..] { pairs.push((a, b)) }
   }
 
   pairs
 }
 
+// Those that are within the window by the time of day, on whatever platforms and days.
+fn Version.near_pairs(self, station: Str, window: Int) -> List<(Visit, Visit)> {
+  @pairs(station).filter(((a, b)) => seconds_apart(a.call, b.call) < window)
+}
+
 fn Version.conflicts(self, station: Str, window: Int) -> List<(Visit, Visit)> {
-  @near_pairs(station, window)
-    .filter(((a, b)) => a.call.platform == b.call.platform)
+  @pairs(station)
+    .filter(((a, b)) => a.call.platform == b.call.platform and a.distance(b) < window)
     .sorted_by(((a, b)) => [a.train, b.train, a.position, b.position])
 }
 
 pub fn Version.report_json(self, id: Int, station: Str, window: Int) -> Text {
   conflicts = @conflicts(station, window).map(((a, b)) => {
-    distance = seconds_apart(a.call, b.call)
-    "\{\"first\":{a.json()},\"second\":{b.json()},\"distance_seconds\":{distance}}"
+    (first, second) = (a.json(a.days_near(b, window)), b.json(b.days_near(a, window)))
+    "\{\"first\":{first},\"second\":{second},\"distance_seconds\":{a.distance(b)}}"
   })
 
   "\{\"version_id\":{id},\"station\":\"{station}\",\"clearance_seconds\":{window},"
@@ -202,8 +243,10 @@ pub fn Version.report_json(self, id: Int, station: Str, window: Int) -> Text {
 // The spreadsheet's lines, after its headings.
 pub fn Version.report_lines(self, station: Str, window: Int) -> List<Text> {
   @conflicts(station, window).map(((a, b)) => {
-    distance = seconds_apart(a.call, b.call)
-    "{station},{a.call.platform},{a.cells()},{b.cells()},{distance},{window}"
+    days = [a.days_near(b, window), b.days_near(a, window)].map(
+      list => list.map(d => day_names[d]).join(" ")
+    )
+    "{station},{a.call.platform},{a.cells()},{b.cells()},{a.distance(b)},{window},{days.join(",")}"
   })
 }
 

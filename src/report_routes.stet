@@ -4,8 +4,9 @@ import server/db { Tx }
 import server/http { SignedIn }
 import server/sheets
 import server/verbs { Verbs }
+import ./entries { Side }
 import ./reports { Report }
-import ./timetable { StationCall, StationCode }
+import ./timetable { StationCode }
 import ./versions
 
 pub fn add_routes(edit router: http.Router<Text>) {
@@ -26,6 +27,7 @@ const headings: List<Text> = [
   "first_train", "first_position", "first_arrival", "first_departure",
   "second_train", "second_position", "second_arrival", "second_departure",
   "distance_seconds", "clearance_seconds",
+  "first_days", "second_days",
 ]
 
 fn download_report(
@@ -46,15 +48,21 @@ fn download_report(
     write_call(edit sheet, conflict.second)
     sheet.write_cell("{conflict.distance_seconds}")
     sheet.write_cell("{report.clearance_seconds}")
+    write_days(edit sheet, conflict.first)
+    write_days(edit sheet, conflict.second)
     sheet.end_row()
   }
 
   sheets.download("conflicts-{code}-version-{id}.csv", sheet)
 }
 
-fn write_call(edit sheet: csv.Writer, call: StationCall) {
+fn write_call(edit sheet: csv.Writer, call: Side) {
   sheet.write_cell("{call.train}")
   sheet.write_cell("{call.position}")
   sheet.write_cell("{call.arrival}")
   sheet.write_cell("{call.departure}")
+}
+
+fn write_days(edit sheet: csv.Writer, call: Side) {
+  sheet.write_cell(call.days.map(day => "{day}").join(" "))
 }

@@ -5,6 +5,7 @@ import server/cached
 import server/db { Tx }
 import ./access
 import ./conflicts { Conflict }
+import ./entries { Entry }
 import ./stations { Station }
 import ./timetable { StationCall, StationCode, TrainNumber, WeeklyCall, Window }
 
@@ -16,12 +17,12 @@ pub data Report is Json {
   version_id: Int,
   station: StationCode,
   clearance_seconds: Window,
-  conflicts: List<Conflict>,
+  conflicts: List<Entry>,
 }
 
 fn calls_at(edit tx: Tx, version_id: Int, station: StationCode) -> List<StationCall> {
   tx.all<StationCall>("""
-    select train, position, platform, arrival, departure from {access.calls_in(version_id)}
+    select train, position, platform, arrival, departure, days from {access.calls_in(version_id)}
     where station = {station} order by train, position
     """)
 }
@@ -57,7 +58,10 @@ ReportOf is cached.Question<Text> {
         version_id == @version_id
           and code == @station
           and result.version_id == @version_id
-          and conflicts.is_report(calls, result.clearance_seconds, result.conflicts)
+          and any all_conflicts(_, _) returned found {
+            conflicts.is_report(calls, result.clearance_seconds, found)
+              and result.conflicts == entries.of(found, result.clearance_seconds)
+          }
       }
     }
 
@@ -75,7 +79,7 @@ ReportOf is cached.Question<Text> {
       version_id: @version_id,
       station: @station,
       clearance_seconds: window,
-      conflicts: found,
+      conflicts: entries.of(found, window),
     }
   }
 }
@@ -175,7 +179,7 @@ spec fn is_edit_of(
 
 spec fn is_near_a_call(window: Window, train: TrainNumber, calls: [StationCall]) -> Bool {
   any own in calls, other in calls {
-    own.train == train and other != own and conflicts.distance_between(own, other) < window
+    own.train == train and other != own and conflicts.distance_by_time_of_day(own, other) < window
   }
 }
 

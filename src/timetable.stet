@@ -91,16 +91,19 @@ pub fn Schedule.of(calls: [WeeklyCall]) -> Schedule? {
   Schedule { days: first.days, calls: calls.map(weekly => weekly.call) }
 }
 
-// A call as its station sees it. `position` is its place among its train's calls, from 1.
-pub data StationCall is Json, Row {
+// A call as its station sees it. `position` is its place among its train's calls, from 1, and
+// `days` are those on which it arrives.
+pub data StationCall is Row {
   train: TrainNumber,
   position: Int,
   platform: Platform,
   arrival: Time,
   departure: Time,
+  days: Days,
 }
 
 pub fn StationCall.stay(self) -> Stay { Stay { arrival: @arrival, departure: @departure } }
+pub fn StationCall.runs(self) -> Runs { Runs { stay: @stay(), days: @days } }
 
 // Calls are ordered by train number, and then by their place in the train.
 pub fn StationCall.is_before(self, other: StationCall) -> Bool {
@@ -119,7 +122,14 @@ pub fn calls_at(
   for index, weekly in calls {
     if weekly.call.station != station { continue }
     Call { platform, arrival, departure, .. } = weekly.call
-    found.push(StationCall { train, position: index + 1, platform, arrival, departure })
+    found.push(StationCall {
+      train,
+      position: index + 1,
+      platform,
+      arrival,
+      departure,
+      days: weekly.days,
+    })
   }
 
   found
@@ -133,9 +143,10 @@ pub spec fn is_call_at(
   call: StationCall,
 ) -> Bool {
   if call.train != train or not (1 <= call.position <= calls.size) { return false }
-  own = calls[call.position - 1].call
+  WeeklyCall { call: own, days } = calls[call.position - 1]
   own.station == station
     and own.platform == call.platform
     and own.arrival == call.arrival
     and own.departure == call.departure
+    and days == call.days
 }

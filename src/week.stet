@@ -4,6 +4,9 @@ import ./clock { Stay, day }
 
 const week = 7 * day
 
+// A time of the week, from the start of Monday.
+pub type Second = Int where 0 <= it < week
+
 // Monday is 0.
 pub type DayNumber = Int where 0 <= it < 7
 
@@ -110,4 +113,18 @@ pub fn distance(a: Runs, b: Runs) -> Int {
 // Lists the days on which `a` arrives, for just the runs that are closer than `limit` to `b`.
 pub fn days_within(limit: Int, a: Runs, b: Runs) -> List<Day> {
   days_where(a_day => a.days.has(a_day) and to_nearest(a.stay, a_day, b) < limit)
+}
+
+// The run that arrives on this day is on its platform in this second of the week.
+spec fn run_holds(stay: Stay, number: Int, second: Int) -> Bool {
+  (first, last) = (stay.arrival.seconds, stay.departure.seconds)
+  (start, end) =
+    (number * day + first, number * day + if first <= last { last } else { last + day })
+  start <= second <= end or second + week <= end
+}
+
+pub spec fn holds(runs: Runs, second: Int) -> Bool {
+  any number in 0..7 {
+    runs.days.has(number) and run_holds(runs.stay, number, second)
+  }
 }
