@@ -31,3 +31,8 @@ pub fn of(found: [Conflict], window: Window) -> List<Entry> {
     distance_seconds: conflict.distance_seconds,
   })
 }
+
+// Keeps the conflicts that have this day in either call's days.
+pub fn on_day(all: [Entry], day: Day) -> List<Entry> {
+  all.filter(entry => entry.first.days.has(day) or entry.second.days.has(day))
+}

@@ -367,8 +367,8 @@ test "a shift moves the days when the first arrival crosses midnight, and only t
 
 // ## Reports
 
-fn report(client: TestClient, code: Str, version: Int = 1) -> Reply {
-  client.get("/versions/{version}/stations/{code}/conflicts")
+fn report(client: TestClient, code: Str, version: Int = 1, query: Str = "") -> Reply {
+  client.get("/versions/{version}/stations/{code}/conflicts{query}")
 }
 
 // Each conflict's two trains, and their distance.
@@ -411,8 +411,8 @@ test "a report has its own station's and version's pairs, in order of train numb
   })
 }
 
-fn download(client: TestClient, code: Str, version: Int = 1) -> Reply {
-  client.get("/versions/{version}/stations/{code}/conflicts.csv")
+fn download(client: TestClient, code: Str, version: Int = 1, query: Str = "") -> Reply {
+  client.get("/versions/{version}/stations/{code}/conflicts.csv{query}")
 }
 
 test "a report downloads as a spreadsheet, with a row for each conflict" {
@@ -512,8 +512,8 @@ test "a copy of a published version is a draft with its own trains and reports" 
 // ## Reports and days
 
 // Takes conflicts such as "1/2 [Sat] with 2/1 [Sat Sun] (60)", and checks both forms of the report.
-fn expect_days_at_york(client: TestClient, wanted: [Text], version: Int = 1) {
-  reply = report(client, "YRK", version)
+fn expect_days_at_york(client: TestClient, wanted: [Text], version: Int = 1, query: Str = "") {
+  reply = report(client, "YRK", version, query)
   in_json = List.filled_by(reply.int_at("conflicts.size"), i => {
     calls = ["conflicts.{i}.first", "conflicts.{i}.second"].map(call => {
       days = json.decode<List<Text>>(reply.json_at("{call}.days")).join(" ")
@@ -525,7 +525,7 @@ fn expect_days_at_york(client: TestClient, wanted: [Text], version: Int = 1) {
 
   expect in_json == wanted
 
-  rows = csv.rows(download(client, "YRK", version).body, ',')
+  rows = csv.rows(download(client, "YRK", version, query).body, ',')
   expect wanted == rows[1..].map(row => {
     "{row[2]}/{row[3]} [{row[12]}] with {row[6]}/{row[7]} [{row[13]}] ({row[10]})"
   })
@@ -550,13 +550,55 @@ test "a weekday train conflicts with another only on the days that they share" {
   })
 }
 
-test "Sunday night conflicts with Monday morning" {
+test "Sunday night conflicts with Monday morning, in the report for either day" {
   with_draft(ann => {
     _ = put_on(ann, 1, "Sun", ["YRK 4 23:55:00 23:58:00"])
     expect_days_at_york(ann, [])
     for (number, days) in [(2, "Mon"), (3, "Sun")] {
       _ = put_on(ann, number, days, ["YRK 4 00:01:00 00:03:00"])
       expect_days_at_york(ann, ["1/1 [Sun] with 2/1 [Mon] (180)"])
+    }
+
+    for query in ["?day=Sun", "?day=Mon"] {
+      expect_days_at_york(ann, ["1/1 [Sun] with 2/1 [Mon] (180)"], query: query)
+    }
+
+    expect_days_at_york(ann, [], query: "?day=Tue")
+  })
+}
+
+test "a day's report has its conflicts unchanged and in order, and follows a change of days" {
+  with_draft(ann => {
+    calls: [Str] = ["YRK 4 10:00:00 10:01:00"]
+    for (number, days) in [(1, "Fri Sat"), (2, "Fri"), (3, "Fri Sat"), (4, "Sat")] {
+      _ = put_on(ann, number, days, calls)
+    }
+
+    on_saturday: List<Text> = [
+      "1/1 [Fri Sat] with 3/1 [Fri Sat] (0)",
+      "1/1 [Sat] with 4/1 [Sat] (0)",
+      "3/1 [Sat] with 4/1 [Sat] (0)",
+    ]
+    expect_days_at_york(ann, on_saturday, query: "?day=Sat")
+    expect pairs(ann, "YRK").size == 5
+
+    _ = put_on(ann, 4, "Sun", calls)
+    expect_days_at_york(ann, on_saturday[..1], query: "?day=Sat")
+  })
+}
+
+test "a day's report is named for it, and anything but one day is refused" {
+  with_draft(ann => {
+    expect report(ann, "YRK", query: "?day=Sat").body
+      == `{"version_id":1,"station":"YRK","clearance_seconds":240,"day":"Sat","conflicts":[]}`
+    sheet = download(ann, "YRK", query: "?day=Sat")
+    expect sheet.header("content-disposition").contains("conflicts-YRK-version-1-Sat.csv")
+
+    for query in [
+      "?day=sun", "?day=Sunday", "?day=6", "?day=", "?day", "?day=Sat,Sun", "?day=Sat&day=Sun",
+    ] {
+      expect report(ann, "YRK", query: query).status() == 400
+      expect download(ann, "YRK", query: query).status() == 400
     }
   })
 }
@@ -1296,17 +1338,23 @@ fn Expected.act(edit self, client: TestClient, action: model.Action) {
   }
 }
 
-// Reading each report also stores it, for the next action to keep or discard.
-fn Expected.compare(self, client: TestClient) {
+// Reading each report also stores it, for the next action to keep or discard. It's read for the
+// whole week, and for `day`.
+fn Expected.compare(self, client: TestClient, day: Int) {
   for index, version in @versions {
     id = index + 1
     expect all_trains(client, id)
       == version.trains.keys().sorted().map(number => { (number, version.trains[number].json()) })
 
     for i, code in model.stations {
-      expect report(client, code, id).body == version.report_json(id, code, @windows[i])
-      rows = csv.rows(download(client, code, id).body, ',')
-      expect rows[1..].map(cells => cells.join(",")) == version.report_lines(code, @windows[i])
+      for on in [none, some(day)] {
+        query = if on is none { "" } else { "?day={model.day_names[day]}" }
+        expect report(client, code, id, query).body
+          == version.report_json(id, code, @windows[i], on)
+        rows = csv.rows(download(client, code, id, query).body, ',')
+        expect rows[1..].map(cells => cells.join(","))
+          == version.report_lines(code, @windows[i], on)
+      }
     }
   }
 }
@@ -1323,11 +1371,11 @@ test "after any edits, the trains, reports and discards are those of a plain mod
     var expected = Expected {}
     for i, train in trains { expected.act(ann, :put(0, 8 + i, train)) }
     expected.act(ann, :add_version(some(0)))
-    expected.compare(ann)
+    expected.compare(ann, day: 6)
 
-    for action in actions {
+    for step, action in actions {
       expected.act(ann, action)
-      expected.compare(ann)
+      expected.compare(ann, day: step % 7)
     }
   })
 }

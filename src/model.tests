@@ -224,25 +224,27 @@ fn Version.near_pairs(self, station: Str, window: Int) -> List<(Visit, Visit)> {
   @pairs(station).filter(((a, b)) => seconds_apart(a.call, b.call) < window)
 }
 
-fn Version.conflicts(self, station: Str, window: Int) -> List<(Visit, Visit)> {
+fn Version.conflicts(self, station: Str, window: Int, on: Int?) -> List<(Visit, Visit)> {
   @pairs(station)
     .filter(((a, b)) => a.call.platform == b.call.platform and a.distance(b) < window)
+    .filter(((a, b)) => (a.days_near(b, window) + b.days_near(a, window)).has(on else return true))
     .sorted_by(((a, b)) => [a.train, b.train, a.position, b.position])
 }
 
-pub fn Version.report_json(self, id: Int, station: Str, window: Int) -> Text {
-  conflicts = @conflicts(station, window).map(((a, b)) => {
+pub fn Version.report_json(self, id: Int, station: Str, window: Int, on: Int?) -> Text {
+  conflicts = @conflicts(station, window, on).map(((a, b)) => {
     (first, second) = (a.json(a.days_near(b, window)), b.json(b.days_near(a, window)))
     "\{\"first\":{first},\"second\":{second},\"distance_seconds\":{a.distance(b)}}"
   })
 
   "\{\"version_id\":{id},\"station\":\"{station}\",\"clearance_seconds\":{window},"
+    + (if on is some(d) { "\"day\":\"{day_names[d]}\"," } else { "" })
     + "\"conflicts\":[{conflicts.join(",")}]}"
 }
 
 // The spreadsheet's lines, after its headings.
-pub fn Version.report_lines(self, station: Str, window: Int) -> List<Text> {
-  @conflicts(station, window).map(((a, b)) => {
+pub fn Version.report_lines(self, station: Str, window: Int, on: Int?) -> List<Text> {
+  @conflicts(station, window, on).map(((a, b)) => {
     days = [a.days_near(b, window), b.days_near(a, window)].map(
       list => list.map(d => day_names[d]).join(" ")
     )

@@ -8,6 +8,7 @@ import ./entries { Side }
 import ./reports { Report }
 import ./timetable { StationCode }
 import ./versions
+import ./week { Day }
 
 pub fn add_routes(edit router: http.Router<Text>) {
   // The largest report takes close to the usual limit on a request's CPU time.
@@ -17,9 +18,20 @@ pub fn add_routes(edit router: http.Router<Text>) {
   })
 }
 
-fn show_report(_: SignedIn<Text>, edit tx: Tx, id: Int, code: StationCode) -> Report {
+// An empty `?day=` is refused, like any other value that isn't a day.
+data Wanted { day: Day? }
+Wanted is http.Query { null_is_none = false }
+
+fn show_report(
+  _: SignedIn<Text>,
+  edit tx: Tx,
+  id: Int,
+  code: StationCode,
+  wanted: Wanted,
+) -> Report {
   versions.check_exists(edit tx, id)
-  reports.get(edit tx, id, code)
+  report = reports.get(edit tx, id, code)
+  if wanted.day is some(day) { report.on_day(day) } else { report }
 }
 
 const headings: List<Text> = [
@@ -35,8 +47,9 @@ fn download_report(
   edit tx: Tx,
   id: Int,
   code: StationCode,
+  wanted: Wanted,
 ) -> http.Response {
-  report = show_report(caller, edit tx, id, code)
+  report = show_report(caller, edit tx, id, code, wanted)
 
   // As :words, a platform such as 1E5 isn't taken for a number.
   var sheet = csv.Writer.for_people(',', [:words, :words])
@@ -53,7 +66,8 @@ fn download_report(
     sheet.end_row()
   }
 
-  sheets.download("conflicts-{code}-version-{id}.csv", sheet)
+  ending = if wanted.day is some(day) { "-{day}" } else { "" }
+  sheets.download("conflicts-{code}-version-{id}{ending}.csv", sheet)
 }
 
 fn write_call(edit sheet: csv.Writer, call: Side) {

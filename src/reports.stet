@@ -8,6 +8,7 @@ import ./conflicts { Conflict }
 import ./entries { Entry }
 import ./stations { Station }
 import ./timetable { StationCall, StationCode, TrainNumber, WeeklyCall, Window }
+import ./week { Day }
 
 // These bound a report's time and its size, which both grow with the square of the calls.
 const max_station_calls = 5_000
@@ -17,7 +18,13 @@ pub data Report is Json {
   version_id: Int,
   station: StationCode,
   clearance_seconds: Window,
+  day: Day? = none,
   conflicts: List<Entry>,
+}
+
+// A day's report is taken from the whole week's, which is the only one that's stored.
+pub fn Report.on_day(take self, day: Day) -> Report {
+  Report { ..self, day, conflicts: entries.on_day(@conflicts, day) }
 }
 
 fn calls_at(edit tx: Tx, version_id: Int, station: StationCode) -> List<StationCall> {
