@@ -11,6 +11,7 @@ from concurrent.futures import ThreadPoolExecutor
 
 TOKEN = "a-token-for-this-script-alone"
 PORTS = [int(os.environ["PORT"]) + offset for offset in (0, 1)]
+DAYS = ["Mon", "Tue", "Wed", "Thu", "Fri", "Sat", "Sun"]
 
 
 def send(method, path, body=None, expect=200, server=0):
@@ -77,6 +78,27 @@ def edits_at_once_on_both_servers():
         assert pairs == [(a, b, b - a) for a in range(8) for b in range(a + 1, 8)], pairs
 
 
+def changes_of_days_at_once_on_both_servers():
+    """Seven planners each move a train through the week to Sunday, changing nothing but its days."""
+    set_window("YRK", 60)
+    version = new_version()
+    report = f"{version}/stations/YRK/conflicts?day=Sun"
+
+    def plan(number):
+        for day in DAYS[number:]:
+            train = {"calls": [call("YRK", "4", 600)], "days": [day]}
+            send("PUT", f"{version}/trains/{number}", train, server=number % 2)
+            send("GET", report, server=1 - number % 2)
+
+    with ThreadPoolExecutor(7) as pool:
+        list(pool.map(plan, range(7)))
+
+    for server in (0, 1):
+        found = send("GET", report, server=server)["conflicts"]
+        pairs = [(c["first"]["train"], c["second"]["train"], c["first"]["days"]) for c in found]
+        assert pairs == [(a, b, ["Sun"]) for a in range(7) for b in range(a + 1, 7)], pairs
+
+
 def the_largest_report():
     """5,000 calls are spread round the clock on one platform, 17 or 18 seconds apart."""
     station, platform = "S" * 16, "P" * 16
@@ -101,9 +123,40 @@ def the_largest_report():
     assert order == sorted(set(order))
     rows = [line.split(b",") for line in send("GET", f"{report}.csv", server=1).splitlines()]
     assert [tuple(int(row[i]) for i in (2, 6, 3, 7)) for row in rows[1:]] == order
+    assert all(c["first"]["days"] == c["second"]["days"] == DAYS for c in fresh["conflicts"])
+    assert send("GET", f"{report}?day=Sat") == {**fresh, "day": "Sat"}
 
     set_window(station, 191)
     for path in (report, f"{report}.csv"):
+        assert send("GET", path, expect=422)["code"] == "too_many_conflicts"
+
+
+def the_largest_report_of_weekly_trains():
+    """5,000 calls are spread round the week, so most that are close by the clock never meet."""
+    set_window("DON", 1211)  # So each call conflicts with the next ten.
+    version = new_version()
+    times = [i * 7 * 86400 // 5000 for i in range(5000)]
+    for train in range(25):
+        own = times[train * 200 :][:200]
+        body = {"calls": [call("DON", "1", at) for at in own], "days": [DAYS[own[0] // 86400]]}
+        send("PUT", f"{version}/trains/{train}", body)
+
+    def index(side):
+        i = side["train"] * 200 + side["position"] - 1
+        assert side["days"] == [DAYS[times[i] // 86400]], side
+        return i
+
+    report = f"{version}/stations/DON/conflicts"
+    found = send("GET", report)["conflicts"]
+    pairs = sorted((index(c["first"]), index(c["second"])) for c in found)
+    wanted = [tuple(sorted((i, (i + step) % 5000))) for i in range(5000) for step in range(1, 11)]
+    assert pairs == sorted(wanted)
+    on_sunday = [c for c in found if "Sun" in c["first"]["days"] + c["second"]["days"]]
+    assert send("GET", f"{report}?day=Sun", server=1)["conflicts"] == on_sunday
+
+    # The limit counts the whole week's pairs, though one day has only a seventh of them.
+    set_window("DON", 1331)
+    for path in (report, f"{report}?day=Sun", f"{report}.csv?day=Sun"):
         assert send("GET", path, expect=422)["code"] == "too_many_conflicts"
 
 
@@ -145,7 +198,9 @@ with tempfile.TemporaryFile("w+") as log:
         for index in (0, 1):
             wait_until_up(index)
         edits_at_once_on_both_servers()
+        changes_of_days_at_once_on_both_servers()
         the_largest_report()
+        the_largest_report_of_weekly_trains()
         the_largest_edit()
     except BaseException:
         log.seek(0)
