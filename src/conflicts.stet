@@ -17,6 +17,9 @@ fn are_within(window: Window, a: StationCall, b: StationCall) -> Bool {
 
 // The time of day is quicker to compare than the runs, and rules out most pairs.
 fn are_in_conflict(window: Window, a: StationCall, b: StationCall) -> Bool {
+  claim result == (a.platform == b.platform and distance_between(a, b) < window)
+
+  proof week.days_only_keep_calls_apart(a.runs(), b.runs())
   a.platform == b.platform
     and are_within(window, a, b)
     and week.distance(a.runs(), b.runs()) < window
@@ -167,6 +170,8 @@ pub proof fn sharing_a_platform_is_reported(
   require week.holds(a.runs(), second), week.holds(b.runs(), second)
   claim find(calls, window, most).size == most
     or any conflict in find(calls, window, most) { conflict.first == a and conflict.second == b }
+
+  week.distance_is_of_the_closest_seconds(a.runs(), b.runs())
 }
 
 spec fn is_between(a: Int, b: Int, conflict: Conflict) -> Bool {
@@ -189,6 +194,28 @@ pub proof fn two_trains_conflicts_are_together(
   claim every k in 0..report.size, j in 0..k, i in 0..j {
     if is_between(a, b, report[i]) and is_between(a, b, report[k]) { is_between(a, b, report[j]) }
   }
+}
+
+// Shifting two trains by the same amount changes neither whether their calls are reported nor their
+// distance.
+pub proof fn a_shift_of_both_keeps_a_pair(
+  window: Window,
+  seconds: Int,
+  a: StationCall,
+  b: StationCall,
+  new_a: StationCall,
+  new_b: StationCall,
+) {
+  require is_shifted(seconds, a, new_a), is_shifted(seconds, b, new_b)
+  claim should_report(window, new_a, new_b) == should_report(window, a, b)
+  claim distance_between(new_a, new_b) == distance_between(a, b)
+
+  week.moving_keeps_the_distance(runs_of(a), runs_of(b), runs_of(new_a), runs_of(new_b), seconds)
+}
+
+spec fn is_shifted(seconds: Int, was: StationCall, now: StationCall) -> Bool {
+  (now.train, now.position, now.platform) == (was.train, was.position, was.platform)
+    and week.is_moved_by(seconds, runs_of(was), runs_of(now))
 }
 
 // ## When a report may be kept
@@ -227,11 +254,28 @@ pub proof fn a_kept_report_equals_a_fresh_one(
   claim find(new_calls, window, most) == find(old_calls, window, most)
 
   (stored, fresh) = (find(old_calls, window, most), find(new_calls, window, most))
+  only_others_conflict(window, old_calls, before, others)
+  only_others_conflict(window, new_calls, after, others)
   prove is_report(new_calls, window, stored)
 
   // So the fresh search finds only stored conflicts, and doesn't reach its limit either.
   subset_is_no_longer(fresh, stored)
   same_members_sorted(fresh, stored, (x, y) => is_listed_before(x, y))
+}
+
+proof fn only_others_conflict(
+  window: Window,
+  calls: [StationCall],
+  own: [StationCall],
+  others: [StationCall],
+) {
+  require is_made_of(calls, own, others), not has_neighbor(window, own, others)
+  claim every a in calls, b in calls {
+    if should_report(window, a, b) { others.has(a) and others.has(b) }
+  } by {
+    week.days_only_keep_calls_apart(runs_of(a), runs_of(b))
+    prove distance_by_time_of_day(b, a) == distance_by_time_of_day(a, b)
+  }
 }
 
 proof fn subset_is_no_longer(part: [Conflict], whole: [Conflict]) {

@@ -25,6 +25,9 @@ fn Side.of(call: StationCall, other: StationCall, window: Window) -> Side {
 }
 
 pub fn of(found: [Conflict], window: Window) -> List<Entry> {
+  claim result.size == found.size
+  claim every i in 0..found.size { shows(window, found[i], result[i]) }
+
   found.map(conflict => Entry {
     first: Side.of(conflict.first, conflict.second, window),
     second: Side.of(conflict.second, conflict.first, window),
@@ -34,5 +37,29 @@ pub fn of(found: [Conflict], window: Window) -> List<Entry> {
 
 // Keeps the conflicts that have this day in either call's days.
 pub fn on_day(all: [Entry], day: Day) -> List<Entry> {
+  claim result == all.filter(entry => (entry.first.days + entry.second.days).has(day))
+
   all.filter(entry => entry.first.days.has(day) or entry.second.days.has(day))
+}
+
+// ## What an entry should be
+
+spec fn shows(window: Window, conflict: Conflict, entry: Entry) -> Bool {
+  shows_call(window, conflict.first, conflict.second, entry.first)
+    and shows_call(window, conflict.second, conflict.first, entry.second)
+    and entry.distance_seconds == conflict.distance_seconds
+}
+
+spec fn shows_call(window: Window, call: StationCall, other: StationCall, side: Side) -> Bool {
+  (side.train, side.position, side.platform) == (call.train, call.position, call.platform)
+    and (side.arrival, side.departure) == (call.arrival, call.departure)
+    and week.are_days_within(window, conflicts.runs_of(call), conflicts.runs_of(other), side.days)
+}
+
+// The harm to rule out: the working group takes each day in turn, and a conflict is in none.
+pub proof fn a_conflict_has_days(window: Window, a: StationCall, b: StationCall) {
+  require week.distance(a.runs(), b.runs()) < window
+  claim not Side.of(a, b, window).days.is_empty() and not Side.of(b, a, window).days.is_empty()
+
+  week.distance_is_of_the_closest_seconds(a.runs(), b.runs())
 }

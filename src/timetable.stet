@@ -76,6 +76,10 @@ fn midnights_between(call: Call, next: Call) -> Int {
 
 // Works out the days on which each call arrives.
 pub fn Schedule.weekly_calls(self) -> List<WeeklyCall> {
+  claim result.size == @calls.size and result[0].days == @days
+  claim every i in 0..@calls.size { result[i].call == @calls[i] }
+  claim every i in 1..@calls.size { follows(result[i - 1], result[i]) }
+
   var found: List<WeeklyCall> = [WeeklyCall { call: @calls[0], days: @days }]
   for i in 1..@calls.size {
     midnights = midnights_between(@calls[i - 1], @calls[i])
@@ -85,10 +89,71 @@ pub fn Schedule.weekly_calls(self) -> List<WeeklyCall> {
   found
 }
 
+// The train gets to `next` at the first such time of day since it left `last`. This is how many
+// days that is after the one on which it arrived there.
+spec fn days_to(last: Call, next: Call) -> Int {
+  left = last.arrival.seconds + (last.departure.seconds - last.arrival.seconds).floor_mod(86_400)
+  (left + (next.arrival.seconds - left).floor_mod(86_400)) / 86_400
+}
+
+spec fn follows(last: WeeklyCall, next: WeeklyCall) -> Bool {
+  every day in 0..7 {
+    next.days.has((day + days_to(last.call, next.call)) % 7) == last.days.has(day)
+  }
+}
+
 // Returns the train that has these calls, or none if there aren't any.
 pub fn Schedule.of(calls: [WeeklyCall]) -> Schedule? {
   first = try calls.first()
   Schedule { days: first.days, calls: calls.map(weekly => weekly.call) }
+}
+
+// The harm to rule out: a train is shown with other days or calls than it was saved with.
+pub proof fn a_train_comes_back_as_given(train: Schedule) {
+  claim Schedule.of(train.weekly_calls()) == some(train)
+}
+
+pub spec fn WeeklyCall.runs(self) -> Runs { Runs { stay: @call.stay(), days: @days } }
+
+// The harm to rule out: a shift leaves a later call on the wrong day.
+pub proof fn a_shift_moves_every_call_round_the_week(train: Schedule, seconds: Int, i: Int) {
+  require 0 <= i < train.calls.size
+
+  spec was = train.weekly_calls()
+  spec now = train.shifted(seconds).weekly_calls()
+  claim week.is_moved_by(seconds, was[i].runs(), now[i].runs())
+
+  if i > 0 {
+    a_shift_moves_every_call_round_the_week(train, seconds, i - 1)
+    the_next_call_moves_too(seconds, was[i - 1], was[i], now[i - 1], now[i])
+  }
+}
+
+proof fn the_next_call_moves_too(
+  seconds: Int,
+  last: WeeklyCall,
+  next: WeeklyCall,
+  new_last: WeeklyCall,
+  new_next: WeeklyCall,
+) {
+  require follows(last, next), follows(new_last, new_next)
+  require is_moved_by(seconds, last.call, new_last.call),
+    is_moved_by(seconds, next.call, new_next.call)
+  require week.is_moved_by(seconds, last.runs(), new_last.runs())
+  claim week.is_moved_by(seconds, next.runs(), new_next.runs())
+
+  (gap, new_gap) = (days_to(last.call, next.call), days_to(new_last.call, new_next.call))
+  prove (last.call.arrival.seconds + seconds).floor_div(86_400) + new_gap
+    == gap + (next.call.arrival.seconds + seconds).floor_div(86_400)
+  prove every day in 0..7 {
+    new_next.days.has(week.day_after(seconds, next.call.stay(), day)) == next.days.has(day)
+  } by {
+    last_day = (day - gap).floor_mod(7)
+    new_last_day = week.day_after(seconds, last.call.stay(), last_day)
+    prove next.days.has(day) == last.days.has(last_day)
+    prove new_last.days.has(new_last_day) == last.days.has(last_day)
+    prove (new_last_day + new_gap) % 7 == week.day_after(seconds, next.call.stay(), day)
+  }
 }
 
 // A call as its station sees it. `position` is its place among its train's calls, from 1, and
