@@ -19,7 +19,6 @@ fn are_within(window: Window, a: StationCall, b: StationCall) -> Bool {
 fn are_in_conflict(window: Window, a: StationCall, b: StationCall) -> Bool {
   claim result == (a.platform == b.platform and distance_between(a, b) < window)
 
-  proof week.days_only_keep_calls_apart(a.runs(), b.runs())
   a.platform == b.platform
     and are_within(window, a, b)
     and week.distance(a.runs(), b.runs()) < window

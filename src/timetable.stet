@@ -152,7 +152,6 @@ proof fn the_next_call_moves_too(
     new_last_day = week.day_after(seconds, last.call.stay(), last_day)
     prove next.days.has(day) == last.days.has(last_day)
     prove new_last.days.has(new_last_day) == last.days.has(last_day)
-    prove (new_last_day + new_gap) % 7 == week.day_after(seconds, next.call.stay(), day)
   }
 }
 

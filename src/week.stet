@@ -148,12 +148,6 @@ pub fn distance(a: Runs, b: Runs) -> Int {
 pub fn days_within(limit: Int, a: Runs, b: Runs) -> List<Day> {
   claim are_days_within(limit, a, b, result)
 
-  prove every number: DayNumber {
-    comes_within(limit, a.stay, number, b) == (to_nearest(a.stay, number, b) < limit)
-  } by {
-    nearest_is_within(limit, a.stay, number, b)
-  }
-
   days_where(a_day => a.days.has(a_day) and to_nearest(a.stay, a_day, b) < limit)
 }
 
@@ -203,7 +197,6 @@ pub proof fn daily_calls_go_by_the_time_of_day(a: Runs, b: Runs) {
 
   // The closest runs arrive on the same day, or a day apart.
   days_only_keep_calls_apart(a, b)
-  prove distance(a, b) <= to_nearest(a.stay, 1, b)
   prove clock.distance(a.stay, b.stay) == min(
     between(a.stay, 1, b.stay, 0),
     min(between(a.stay, 1, b.stay, 1), between(a.stay, 1, b.stay, 2)),
@@ -230,10 +223,6 @@ pub spec fn are_days_within(limit: Int, a: Runs, b: Runs, days: [Day]) -> Bool {
   }
 }
 
-proof fn nearest_is_within(limit: Int, a: Stay, a_day: DayNumber, b: Runs) {
-  claim comes_within(limit, a, a_day, b) == (to_nearest(a, a_day, b) < limit)
-}
-
 // ## What a shift should be
 
 // The day on which a run arrives once it has moved by `seconds`.
@@ -258,18 +247,14 @@ pub proof fn moving_keeps_the_distance(a: Runs, b: Runs, new_a: Runs, new_b: Run
   moving_brings_no_further(a, b, new_a, new_b, seconds)
   moving_back(seconds, a, new_a)
   moving_back(seconds, b, new_b)
+
+  // Nor can they be closer, or moving them back would take them further apart.
   moving_brings_no_further(new_a, new_b, a, b, -seconds)
 }
 
 proof fn moving_back(seconds: Int, was: Runs, now: Runs) {
   require is_moved_by(seconds, was, now)
   claim is_moved_by(-seconds, now, was)
-
-  prove every number in 0..7 {
-    was.days.has(day_after(-seconds, now.stay, number)) == now.days.has(number)
-  } by {
-    prove day_after(seconds, was.stay, day_after(-seconds, now.stay, number)) == number
-  }
 }
 
 proof fn moving_brings_no_further(a: Runs, b: Runs, new_a: Runs, new_b: Runs, seconds: Int) {
@@ -281,10 +266,7 @@ proof fn moving_brings_no_further(a: Runs, b: Runs, new_a: Runs, new_b: Runs, se
       distance(new_a, new_b) <= between(a.stay, a_day, b.stay, b_day)
     }
   } by {
-    (new_a_day, new_b_day) = (day_after(seconds, a.stay, a_day), day_after(seconds, b.stay, b_day))
-    prove new_a.days.has(new_a_day) and new_b.days.has(new_b_day)
     two_runs_move_together(a, a_day, b, b_day, new_a, new_b, seconds)
-    prove distance(new_a, new_b) <= to_nearest(new_a.stay, new_a_day, new_b)
   }
 }
 
@@ -307,7 +289,5 @@ proof fn two_runs_move_together(
   (a_start, b_start) = (a_day * day + a.stay.arrival.seconds, b_day * day + b.stay.arrival.seconds)
   new_a_start = new_a_day * day + new_a.stay.arrival.seconds
   new_b_start = new_b_day * day + new_b.stay.arrival.seconds
-  prove new_a_start == (a_start + seconds).floor_mod(week)
-  prove new_b_start == (b_start + seconds).floor_mod(week)
   prove (new_b_start - new_a_start).floor_mod(week) == (b_start - a_start).floor_mod(week)
 }
