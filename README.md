@@ -1,10 +1,10 @@
 # Timetable Conflict Register
 
-An HTTP service on Postgres that stores timetable versions, and reports each pair of calls that use one of a station's platforms too close together, even across midnight. A station's report is stored until a nearby call or a clearance window changes.
+An HTTP service on Postgres that stores timetable versions, and reports each pair of calls that use one of a station's platforms too close together at some time in the week, even across midnight. A station's report is stored until a nearby call or a clearance window changes.
 
 ## Running it
 
-Build it with `stet build`, which writes tmp/main. It needs Postgres 14 or later, and creates its own tables. Any number of copies can share a database.
+Build it with `stet build`, which writes tmp/main. It needs Postgres 14 or later, and creates its own tables. Any number of copies can share a database. A build from before trains had days won't start once this one has. Stop any that are still serving before you give a train days, since they'd ignore or lose them.
 
     export ADMIN_TOKEN=$(openssl rand -hex 16)
     kit/bin/with-database tmp/main &
@@ -22,6 +22,20 @@ That starts a development database too. To use your own, set `DATABASE_URL` and 
 
 Train 205 now arrives at 00:01, so the sheet has one conflict, of 180 seconds.
 
+## Days of running
+
+Save a train with `days` beside its `calls`, as in `"days": ["Fri", "Sun"]`. They're one to seven of `Mon`, `Tue`, `Wed`, `Thu`, `Fri`, `Sat` and `Sun`, in any order and with no repeats. Left out, they're all seven, even when you replace a train that had fewer. Trains that were stored before there were days run daily. A reply always lists days from Monday to Sunday.
+
+The train makes one run for each of its days, every week. That's the day on which its first call arrives. Its times are then read in order: arrival, departure, next arrival and so on. Whenever one is earlier than the one before, midnight has passed, and Sunday is followed by Monday. So a Friday train that calls at 23:40–23:42 and then 00:10–00:12 makes its second call on Saturday.
+
+**A time that's entered out of order puts the later calls a day on.** If a Monday train leaves one station at 08:05 and you give it 08:04 at the next, it gets there on Tuesday. That isn't refused, and the rest of its calls are compared with Tuesday's trains.
+
+A shift moves every run round the week. So the days move when the first arrival crosses midnight, in either direction, and 86,400 seconds makes a Monday train a Tuesday one.
+
+Two calls on one platform conflict if some run of one is closer than the window to some run of the other. The pair is in the report once, with the least distance over all their runs. Each of its calls has `days`: those on which that call arrives, for just the runs that conflict. In the spreadsheet they're the last two columns, `first_days` and `second_days`, written as `Mon Tue Fri`.
+
+Add `?day=Sat` to either form of the report for just the conflicts that have `Sat` in either call's `days`. The JSON then also has `day`, and the download's name ends in `-Sat.csv`.
+
 ## Routes
 
 Each needs a bearer token, apart from `GET /healthz`. All planners share all stations and versions.
@@ -36,28 +50,30 @@ Each needs a bearer token, apart from `GET /healthz`. All planners share all sta
 | `GET /versions`, `GET /versions/:id` | Lists versions, or shows one |
 | `POST /versions/:id/publish` | Publishes a draft. Edits to its trains then get 409 |
 | `GET /versions/:id/trains` | Lists train numbers |
-| `GET`, `PUT`, `DELETE /versions/:id/trains/:number` | Shows, saves or removes a train with all of its `calls` |
-| `POST /versions/:id/trains/:number/shift` | Moves all of its calls by `seconds`, which may be negative |
-| `GET /versions/:id/stations/:code/conflicts` | The station's report. Each conflict has its `first` and `second` calls and their `distance_seconds` |
+| `GET`, `PUT`, `DELETE /versions/:id/trains/:number` | Shows, saves or removes a train with its `days` and all of its `calls` |
+| `POST /versions/:id/trains/:number/shift` | Moves all of its runs round the week by `seconds`, which may be negative |
+| `GET /versions/:id/stations/:code/conflicts` | The station's report, for the week or one `?day=`. Each conflict has its `first` and `second` calls and their `distance_seconds` |
 | `GET /versions/:id/stations/:code/conflicts.csv` | The same, as a spreadsheet |
 
-An edit replies with the train's `calls`, and the stations in `discarded_reports`. Send an `Idempotency-Key` header to retry a write safely. A list has `items`, and a `next` to pass as `?after=` if there are more.
+An edit replies with the train's `calls` and `days`, which are empty once it's removed, and the stations in `discarded_reports`. Send an `Idempotency-Key` header to retry a write safely. A list has `items`, and a `next` to pass as `?after=` if there are more.
 
 - Times run from `00:00:00` to `23:59:59`, and a window from 1 to 86,400 seconds.
 - A train's number is a whole number of up to nine digits, and it has 1 to 200 calls, at stations that have been added.
 - Station codes and platforms are 1 to 16 capital letters or digits. A platform has no leading zero, so `0` is one and `01` isn't.
-- A version may have 5,000 calls at one station. A report of over 50,000 conflicts gets 422, and is never cut short.
+- A version may have 5,000 calls at one station, and each counts once whatever its days. A report of over 50,000 conflicts in the whole week gets 422, even with `?day=`, and is never cut short.
 
 ## What's proved
 
 **Reports**
-- The distance between two calls is that of the closest two seconds for which they hold their platforms. It's the same wherever on the clock they're moved together, so midnight makes no difference.
-- Given the calls and the window that were loaded for it, a computed report has every pair on one platform that's closer than the window, and no other. Each is there once, with its distance, in order of both train numbers and then both positions. So all the conflicts between the same two trains are together. Two trains that are on one platform in the same second are always in it. It's refused for its size only if it would have over 50,000 conflicts.
+- The distance between two calls is that of the closest two seconds of the week for which they hold their platforms. If both are daily, it's the distance by the time of day alone. Moving both round the week by the same amount changes neither their distance nor whether they conflict, so midnight makes no difference.
+- Given the calls and the window that were loaded for it, a computed report has every pair on one platform that's closer than the window, and no other. Each is there once, with its distance, in order of both train numbers and then both positions. So all the conflicts between the same two trains are together. Two trains that are on one platform in the same second of the week are always in it. It's refused for its size only if it would have over 50,000 conflicts.
+- A conflict shows each call with the days of just those runs that come within the window of the other call, from Monday to Sunday. Each has at least one. Picking out a day keeps exactly the conflicts that have it in either list, unchanged and in order.
 
 **Edits**
 - An edit starts from the train's loaded calls in order of position, and hands back the new ones at positions 1, 2 and so on, with none lost, repeated or reordered.
-- Shifting a train's calls moves both times of every one by just that many seconds, modulo one day, and changes nothing else. The opposite shift undoes it.
-- A saved edit is judged at every station of the old and new calls that db_group hands back. Given those old calls and the station's calls after the edit, the cache is told to discard the report exactly when an old or a new call is within the window of another. When it isn't, the old report equals the one that would be computed afresh.
+- The days that are worked out for a train's first call are the train's own. On each run, a later call arrives at the first such time of day since the train left the one before.
+- Shifting a train moves both times of every call by just that many seconds, modulo one day, and each of the call's runs by that many round the week. It changes nothing else, and the opposite shift undoes it.
+- A saved edit is judged at every station of the old and new calls that db_group hands back. Given those old calls and the station's calls after the edit, the cache is told to discard the report exactly when an old or a new call is within the window of another, by the time of day. When it isn't, the old report equals the one that would be computed afresh, whatever the edit did to the days.
 - When the database says that `PUT /stations/:code` changed a window, and only then, all reports are discarded.
 
 **Every route, including any that's added later**
@@ -69,14 +85,15 @@ An edit replies with the train's `calls`, and the stations in `discarded_reports
 
 ## What's checked at run time
 
-- Postgres refuses any insert, update, delete or truncate of a published version's trains or calls, and refuses to delete it, renumber it or make it a draft again. That goes for any program that leaves the triggers in place.
+- Postgres refuses any insert, update, delete or truncate of a published version's trains or calls, with their days, and refuses to delete it, renumber it or make it a draft again. That goes for any program that leaves the triggers in place.
 - Postgres refuses to store a token for account 1, whichever route or build asks.
 - A train that's saved has its calls at positions 1, 2 and so on, and reads back as it was written.
 - A station's calls were loaded in order, whenever a report is computed.
 
 ## What's only tested
 
-- The SQL, the cache, copying a version, which train and which change are handed to db_group, what each route passes to the proved functions, and the replies. The server is compared with a plain model over generated edits, copies, publishings and windows, with times to the second and stays of up to a day. That compares every version's trains, its reports as JSON and CSV, and each edit's `discarded_reports`.
+- The SQL, the cache, how days are spelled and stored, copying a version, which train and which change are handed to db_group, what each route passes to the proved functions, and the replies. The server is compared with a plain model over generated edits, copies, publishings and windows, with any days, times to the second and stays of up to a day. That compares every version's trains, its reports for the week and for a day as JSON and CSV, and each edit's `discarded_reports`.
+- That trains which an older build stored run daily, published ones too.
 - That reports follow edits which race with each other or with a change of window, on one server or two. That an edit doesn't land after its version is published, that a copy has all or none of an edit, and that an edit is all or nothing through crashes and lost replies.
 - That writes which wait for a lock don't use up the database's connections, so other planners carry on, and that a later edit doesn't overtake them.
 - Signing in, including that only the present `ADMIN_TOKEN` signs in as account 1, and that a token which an older build gave it has ended.
