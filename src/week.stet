@@ -1,5 +1,4 @@
 // Days of the week, and distances around the week.
-import arrays
 import ./clock { Stay, day }
 
 const week = 7 * day
@@ -30,6 +29,14 @@ pub const every_day: List<Day> = List.filled_by(7, number => Day { number })
 // One to seven days of the week.
 pub data Days { flags: [Bool; 7] } where flags.has(true)
 
+fn flags_where(is_set: pure fn(DayNumber) -> Bool) -> [Bool; 7] {
+  claim every number in 0..7 { result[number] == is_set(number) }
+
+  var flags = [false; 7]
+  for number in 0..7 { flags[number] = is_set(number) }
+  flags
+}
+
 // They're stored as a digit for each day from Monday, so 1111100 is the weekdays.
 pub Days is Shown {
   fn text(self) -> Text {
@@ -41,7 +48,7 @@ pub Days is FromText {
   fn read(text: Str) -> Days? {
     digits = text.bytes
     if digits.size != 7 or not digits.all(digit => digit is '0' | '1') { return none }
-    flags: [Bool; 7] = arrays.filled_by(number => digits[number] == '1')
+    flags = flags_where(number => digits[number] == '1')
     if flags.has(true) { Days { flags } } else { none }
   }
 }
@@ -52,7 +59,7 @@ pub fn Days.of(days: [Day]) -> Days {
   require not days.is_empty()
   claim every number: DayNumber { result.has(number) == days.has(Day { number }) }
 
-  Days { flags: arrays.filled_by(number => days.has(Day { number })) }
+  Days { flags: flags_where(number => days.has(Day { number })) }
 }
 
 // Lists them from Monday to Sunday.
@@ -79,7 +86,7 @@ fn days_where(is_wanted: pure fn(DayNumber) -> Bool) -> List<Day> {
 pub fn Days.later(self, count: Int) -> Days {
   claim every number: DayNumber { result.has((number + count).floor_mod(7)) == @has(number) }
 
-  Days { flags: arrays.filled_by(number => @has((number + 7 - count.floor_mod(7)) % 7)) }
+  Days { flags: flags_where(number => @has((number + 7 - count.floor_mod(7)) % 7)) }
 }
 
 // A stay that's made every week, once for each of the days on which it arrives.
