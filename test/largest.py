@@ -3,6 +3,7 @@
 import json
 import os
 import subprocess
+import sys
 import tempfile
 import time
 import urllib.error
@@ -181,8 +182,9 @@ def the_largest_edit():
     assert send("PUT", train, {"calls": calls})["discarded_reports"] == []
     assert send("POST", f"{train}/shift", {"seconds": 70})["discarded_reports"] == sorted(stations)
 
-    copy = new_version(copy_of=int(version_id))
-    assert len(send("GET", f"{copy}/stations/S199/conflicts")["conflicts"]) == 1
+    if "--copy" in sys.argv:  # slow/largest_copy.sh passes this.
+        version = new_version(copy_of=int(version_id))
+    assert len(send("GET", f"{version}/stations/S199/conflicts")["conflicts"]) == 1
 
 
 with tempfile.TemporaryFile("w+") as log:
