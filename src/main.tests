@@ -394,7 +394,7 @@ test "a report shows both calls of a conflict across midnight" {
         + `"days":["Mon","Tue","Wed","Thu","Fri","Sat","Sun"]},`
         + `"second":{"train":10,"position":2,"platform":"4","arrival":"23:55:00","departure":"23:58:00",`
         + `"days":["Mon","Tue","Wed","Thu","Fri","Sat","Sun"]},`
-        + `"distance_seconds":180}]}`
+        + `"distance_seconds":180}],"call_count":2,"train_count":2}`
   })
 }
 
@@ -590,7 +590,8 @@ test "a day's report has its conflicts unchanged and in order, and follows a cha
 test "a day's report is named for it, and anything but one day is refused" {
   with_draft(ann => {
     expect report(ann, "YRK", query: "?day=Sat").body
-      == `{"version_id":1,"station":"YRK","clearance_seconds":240,"day":"Sat","conflicts":[]}`
+      == `{"version_id":1,"station":"YRK","clearance_seconds":240,"day":"Sat","conflicts":[],`
+        + `"call_count":0,"train_count":0}`
     sheet = download(ann, "YRK", query: "?day=Sat")
     expect sheet.header("content-disposition").contains("conflicts-YRK-version-1-Sat.csv")
 
@@ -705,6 +706,101 @@ test "trains that an older build published run daily, and can be given days in a
     expect copy_version(ann, 1).int_at("id") == 2
     expect put_on(ann, 101, "Fri", late, version: 2).status() == 200
     expect_days_at_york(ann, ["101/1 [Fri] with 205/1 [Sat] (180)"], version: 2)
+  })
+}
+
+// ## A report's counts
+
+// The report's calls, and its trains.
+fn counted(client: TestClient, code: Str, version: Int = 1, query: Str = "") -> (Int, Int) {
+  reply = report(client, code, version, query)
+  (reply.int_at("call_count"), reply.int_at("train_count"))
+}
+
+test "a report counts 0 and 0 if no train calls" {
+  with_draft(ann => {
+    for query in ["", "?day=Mon"] {
+      expect counted(ann, "YRK", query: query) == (0, 0)
+      expect_days_at_york(ann, [], query: query)
+    }
+  })
+}
+
+test "a report counts its own station's calls, on every platform, and so does a published copy's" {
+  with_draft(ann => {
+    _ = put_station(ann, "DON", 240)
+    _ = put_train(ann, 1, ["YRK 4 08:00:00 08:02:00"])
+    _ = put_train(ann, 2, ["YRK 4 08:03:00 08:04:00"])
+    _ = put_train(ann, 3, ["YRK 5 12:00:00 12:01:00"])
+    _ = put_train(ann, 4, ["DON 4 08:00:00 08:02:00"])
+    for query in ["", "?day=Wed"] {
+      expect counted(ann, "YRK", query: query) == (3, 3)
+      expect_days_at_york(ann, ["1/1 [{all_week}] with 2/1 [{all_week}] (60)"], query: query)
+    }
+
+    expect counted(ann, "DON") == (1, 1)
+
+    expect copy_version(ann, 1).int_at("id") == 2
+    expect ann.post("/versions/2/publish", "").status() == 200
+    expect counted(ann, "YRK", version: 2) == (3, 3)
+    expect csv.rows(download(ann, "YRK", version: 2).body, ',').map(row => row.size) == [14, 14]
+
+    _ = ann.delete("/versions/1/trains/3")
+    expect counted(ann, "YRK") == (2, 2) and counted(ann, "YRK", version: 2) == (3, 3)
+  })
+}
+
+test "a call counts once however many days it runs, and so does a train that calls twice" {
+  with_draft(ann => {
+    _ = put_station(ann, "DON", 240)
+    calls: [Str] = ["YRK 4 08:00:00 08:02:00", "DON 4 09:00:00 09:02:00", "YRK 4 10:00:00 10:02:00"]
+    _ = put_on(ann, 1, weekdays, calls)
+    expect pairs(ann, "YRK") == [] and counted(ann, "YRK") == (2, 1)
+    expect counted(ann, "YRK", query: "?day=Tue") == (2, 1)
+    expect counted(ann, "YRK", query: "?day=Sat") == (0, 0)
+  })
+}
+
+test "a call counts on the day that it arrives, which may not be the day that its train set out" {
+  with_draft(ann => {
+    _ = put_station(ann, "DON", 240)
+    calls: [Str] = ["YRK 4 23:00:00 23:02:00", "DON 4 23:40:00 23:42:00", "YRK 4 00:10:00 00:12:00"]
+    _ = put_on(ann, 1, "Fri", calls)
+    expect counted(ann, "YRK") == (2, 1)
+    for query in ["?day=Fri", "?day=Sat"] { expect counted(ann, "YRK", query: query) == (1, 1) }
+    expect counted(ann, "YRK", query: "?day=Sun") == (0, 0)
+  })
+}
+
+test "a train that stands overnight isn't counted for the next day, though its conflict is there" {
+  with_draft(ann => {
+    _ = put_on(ann, 1, "Sun", ["YRK 4 22:00:00 06:00:00"])
+    _ = put_on(ann, 2, "Mon", ["YRK 4 05:00:00 05:01:00"])
+    for (query, wanted) in [("", (2, 2)), ("?day=Sun", (1, 1)), ("?day=Mon", (1, 1))] {
+      expect counted(ann, "YRK", query: query) == wanted
+      expect_days_at_york(ann, ["1/1 [Sun] with 2/1 [Mon] (0)"], query: query)
+    }
+  })
+}
+
+test "the counts follow edits that discard no report" {
+  with_draft(ann => {
+    (sunday, york) = ("?day=Sun", "YRK 4 00:10:00 00:12:00")
+    expect counted(ann, "YRK", query: sunday) == (0, 0)
+    expect discarded(put_on(ann, 1, "Sun", ["KGX 1 00:01:00 00:02:00", york])) == []
+    expect counted(ann, "YRK", query: sunday) == (1, 1)
+
+    // Only a time at another station changes, and then only the days.
+    late: [Str] = ["KGX 1 23:00:00 23:02:00", york]
+    expect discarded(put_on(ann, 1, "Sun", late)) == []
+    expect counted(ann, "YRK", query: sunday) == (0, 0)
+    expect discarded(put_on(ann, 1, "Sat", late)) == []
+    expect counted(ann, "YRK", query: sunday) == (1, 1)
+
+    expect discarded(shift(ann, 1, -601)) == []
+    expect counted(ann, "YRK", query: sunday) == (0, 0) and counted(ann, "YRK") == (1, 1)
+    expect discarded(ann.delete("/versions/1/trains/1")) == []
+    expect counted(ann, "YRK") == (0, 0)
   })
 }
 

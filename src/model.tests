@@ -237,9 +237,13 @@ pub fn Version.report_json(self, id: Int, station: Str, window: Int, on: Int?) -
     "\{\"first\":{first},\"second\":{second},\"distance_seconds\":{a.distance(b)}}"
   })
 
+  visits = @visits(station).filter(visit => days_of(visit.arrivals).has(on else return true))
+  trains = @trains.keys().filter(train => visits.any(visit => visit.train == train))
+
   "\{\"version_id\":{id},\"station\":\"{station}\",\"clearance_seconds\":{window},"
     + (if on is some(d) { "\"day\":\"{day_names[d]}\"," } else { "" })
-    + "\"conflicts\":[{conflicts.join(",")}]}"
+    + "\"conflicts\":[{conflicts.join(",")}],"
+    + "\"call_count\":{visits.size},\"train_count\":{trains.size}}"
 }
 
 // The spreadsheet's lines, after its headings.

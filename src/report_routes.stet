@@ -1,9 +1,12 @@
 // The routes that open and download a station's conflict report.
 import csv
+import format { Flat }
+import json { Json }
 import server/db { Tx }
 import server/http { SignedIn }
 import server/sheets
 import server/verbs { Verbs }
+import ./counts { Counts }
 import ./entries { Side }
 import ./reports { Report }
 import ./timetable { StationCode }
@@ -22,16 +25,25 @@ pub fn add_routes(edit router: http.Router<Text>) {
 data Wanted { day: Day? }
 Wanted is http.Query { null_is_none = false }
 
+fn find_report(edit tx: Tx, id: Int, code: StationCode, wanted: Wanted) -> Report {
+  versions.check_exists(edit tx, id)
+  report = reports.get(edit tx, id, code)
+  if wanted.day is some(day) { report.on_day(day) } else { report }
+}
+
+data CountedReport is Json { report: Flat<Report>, counts: Flat<Counts> }
+
 fn show_report(
   _: SignedIn<Text>,
   edit tx: Tx,
   id: Int,
   code: StationCode,
   wanted: Wanted,
-) -> Report {
-  versions.check_exists(edit tx, id)
-  report = reports.get(edit tx, id, code)
-  if wanted.day is some(day) { report.on_day(day) } else { report }
+) -> CountedReport {
+  CountedReport {
+    report: Flat(find_report(edit tx, id, code, wanted)),
+    counts: Flat(reports.count(edit tx, id, code, wanted.day)),
+  }
 }
 
 const headings: List<Text> = [
@@ -43,13 +55,13 @@ const headings: List<Text> = [
 ]
 
 fn download_report(
-  caller: SignedIn<Text>,
+  _: SignedIn<Text>,
   edit tx: Tx,
   id: Int,
   code: StationCode,
   wanted: Wanted,
 ) -> http.Response {
-  report = show_report(caller, edit tx, id, code, wanted)
+  report = find_report(edit tx, id, code, wanted)
 
   // As :words, a platform such as 1E5 isn't taken for a number.
   var sheet = csv.Writer.for_people(',', [:words, :words])

@@ -5,6 +5,7 @@ import server/cached
 import server/db { Tx }
 import ./access
 import ./conflicts { Conflict }
+import ./counts { Counts }
 import ./entries { Entry }
 import ./stations { Station }
 import ./timetable { StationCall, StationCode, TrainNumber, WeeklyCall, Window }
@@ -100,6 +101,11 @@ pub fn get(edit tx: Tx, version_id: Int, station: StationCode) -> Report {
 
   question = ReportOf { version_id, station }
   cached.get(edit tx, question.owner(), question)
+}
+
+// The counts aren't stored with the report, since they change with edits that don't discard it.
+pub fn count(edit tx: Tx, version_id: Int, station: StationCode, day: Day?) -> Counts {
+  counts.of(calls_at(edit tx, version_id, station), day)
 }
 
 // Follows an edit that has just been saved, at one of the train's old or new stations. `before` is

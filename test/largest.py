@@ -57,6 +57,10 @@ def set_window(station, seconds):
     send("PUT", f"/stations/{station}", {"clearance_seconds": seconds}, expect=204)
 
 
+def counts(report):
+    return report["call_count"], report["train_count"]
+
+
 def edits_at_once_on_both_servers():
     """Eight planners shift their trains to midnight, while both servers keep storing reports."""
     set_window("YRK", 60)
@@ -115,7 +119,7 @@ def the_largest_report():
 
     report = f"{version}/stations/{station}/conflicts"
     fresh = send("GET", report)
-    assert len(fresh["conflicts"]) == 50_000
+    assert len(fresh["conflicts"]) == 50_000 and counts(fresh) == (5000, 25)
     assert send("GET", report) == fresh
     order = [
         (c["first"]["train"], c["second"]["train"], c["first"]["position"], c["second"]["position"])
@@ -153,7 +157,10 @@ def the_largest_report_of_weekly_trains():
     wanted = [tuple(sorted((i, (i + step) % 5000))) for i in range(5000) for step in range(1, 11)]
     assert pairs == sorted(wanted)
     on_sunday = [c for c in found if "Sun" in c["first"]["days"] + c["second"]["days"]]
-    assert send("GET", f"{report}?day=Sun", server=1)["conflicts"] == on_sunday
+    sunday = send("GET", f"{report}?day=Sun", server=1)
+    assert sunday["conflicts"] == on_sunday
+    arrivals = [i for i in range(5000) if times[i] >= 6 * 86400]
+    assert counts(sunday) == (len(arrivals), len({i // 200 for i in arrivals}))
 
     # The limit counts the whole week's pairs, though one day has only a seventh of them.
     set_window("DON", 1331)
@@ -184,7 +191,8 @@ def the_largest_edit():
 
     if "--copy" in sys.argv:  # slow/largest_copy.sh passes this.
         version = new_version(copy_of=int(version_id))
-    assert len(send("GET", f"{version}/stations/S199/conflicts")["conflicts"]) == 1
+    report = send("GET", f"{version}/stations/S199/conflicts")
+    assert len(report["conflicts"]) == 1 and counts(report) == (5000, 5000)
 
 
 with tempfile.TemporaryFile("w+") as log:
