@@ -1323,6 +1323,33 @@ test "an edit waits for another server's edit to its version, and is judged by w
   })
 }
 
+// The test plays a second server again. Its lock on the table stops the reader once it has the
+// stored report, and before it has counted.
+test "a report's counts and conflicts are of one moment, though an edit lands as it's read" {
+  with_draft(ann => {
+    _ = put_train(ann, 1, ["YRK 4 00:01:00 00:03:00"])
+    before = report(ann, "YRK").body
+    (_, during) = tasks.all(
+      () => with db.Pool = db.new_pool(), db.Db = test_db.of_scene() {
+        db.transaction_no_retry(tx => {
+          tx.execute(db.unchecked("lock table train_call"))
+          tx.execute(db.unchecked("insert into train values (1, 2)"))
+          _ = tx.execute_and_count(
+            db.unchecked("insert into train_call values (1, 2, 1, 'YRK', '4', '23:55', '23:58')")
+          )
+          wait(2s)
+        })
+      },
+      () => {
+        wait(1s)
+        report(ann, "YRK")
+      },
+    )
+
+    expect during.body == before and counted(ann, "YRK") == (2, 2)
+  })
+}
+
 test "a write that's too large, or has no route, is refused as usual" {
   with_draft(ann => {
     large = train_json(southbound) + " ".repeat(65_536)

@@ -93,12 +93,17 @@ def changes_of_days_at_once_on_both_servers():
         for day in DAYS[number:]:
             train = {"calls": [call("YRK", "4", 600)], "days": [day]}
             send("PUT", f"{version}/trains/{number}", train, server=number % 2)
-            send("GET", report, server=1 - number % 2)
+            seen = send("GET", report, server=1 - number % 2)
+
+            # All of Sunday's trains conflict, so the counts say how many pairs there should be.
+            calls, trains = counts(seen)
+            assert calls == trains and len(seen["conflicts"]) == calls * (calls - 1) // 2, seen
 
     with ThreadPoolExecutor(7) as pool:
         list(pool.map(plan, range(7)))
 
     for server in (0, 1):
+        assert counts(send("GET", report, server=server)) == (7, 7)
         found = send("GET", report, server=server)["conflicts"]
         pairs = [(c["first"]["train"], c["second"]["train"], c["first"]["days"]) for c in found]
         assert pairs == [(a, b, ["Sun"]) for a in range(7) for b in range(a + 1, 7)], pairs
