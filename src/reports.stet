@@ -105,6 +105,13 @@ pub fn get(edit tx: Tx, version_id: Int, station: StationCode) -> Report {
 
 // The counts aren't stored with the report, since they change with edits that don't discard it.
 pub fn count(edit tx: Tx, version_id: Int, station: StationCode, day: Day?) -> Counts {
+  // They're of this version's calls at this station, as this transaction sees them.
+  claim if succeeds {
+    any calls_at(_, version, code) returned calls {
+      version == version_id and code == station and result == counts.of(calls, day)
+    }
+  }
+
   counts.of(calls_at(edit tx, version_id, station), day)
 }
 
