@@ -1,6 +1,6 @@
 # Timetable Conflict Register
 
-An HTTP service on Postgres that stores timetable versions, and reports each pair of calls that use one of a station's platforms too close together at some time in the week, even across midnight. A station's report is stored until a nearby call or a clearance window changes.
+An HTTP service on Postgres that stores timetable versions, and reports each pair of calls that use one of a station's platforms too close together at some time in the week, even across midnight. A station's conflicts are stored until a nearby call or a clearance window changes.
 
 ## Running it
 
@@ -36,6 +36,17 @@ Two calls on one platform conflict if some run of one is closer than the window 
 
 Add `?day=Sat` to either form of the report for just the conflicts that have `Sat` in either call's `days`. The JSON then also has `day`, and the download's name ends in `-Sat.csv`.
 
+## What a report covers
+
+The JSON report always has two counts, so that a station that's clear can be told from one whose trains were never entered. Both are 0 if no train calls. The spreadsheet has neither.
+
+- `call_count` is how many calls the version has at the station, on all of its platforms, whether or not they conflict. A call counts once, however many days it runs.
+- `train_count` is how many different trains make those calls. A train that calls twice counts once.
+
+With `?day=Sat`, they count only the calls that arrive at this station on a Saturday, on any of their runs, and the trains that make them. That may not be the day on which the train set out. A train that stands there from Friday night isn't counted for Saturday, even if one of Saturday's conflicts names it.
+
+They're counted afresh for each request, so they follow every edit, whatever its `discarded_reports`.
+
 ## Routes
 
 Each needs a bearer token, apart from `GET /healthz`. All planners share all stations and versions.
@@ -52,8 +63,8 @@ Each needs a bearer token, apart from `GET /healthz`. All planners share all sta
 | `GET /versions/:id/trains` | Lists train numbers |
 | `GET`, `PUT`, `DELETE /versions/:id/trains/:number` | Shows, saves or removes a train with its `days` and all of its `calls` |
 | `POST /versions/:id/trains/:number/shift` | Moves all of its runs round the week by `seconds`, which may be negative |
-| `GET /versions/:id/stations/:code/conflicts` | The station's report, for the week or one `?day=`. Each conflict has its `first` and `second` calls and their `distance_seconds` |
-| `GET /versions/:id/stations/:code/conflicts.csv` | The same, as a spreadsheet |
+| `GET /versions/:id/stations/:code/conflicts` | The station's report, for the week or one `?day=`, with its `call_count` and `train_count`. Each conflict has its `first` and `second` calls and their `distance_seconds` |
+| `GET /versions/:id/stations/:code/conflicts.csv` | The same conflicts, as a spreadsheet |
 
 An edit replies with the train's `calls` and `days`, which are empty once it's removed, and the stations in `discarded_reports`. Send an `Idempotency-Key` header to retry a write safely. A list has `items`, and a `next` to pass as `?after=` if there are more.
 
@@ -68,12 +79,13 @@ An edit replies with the train's `calls` and `days`, which are empty once it's r
 - The distance between two calls is that of the closest two seconds of the week for which they hold their platforms. If both are daily, it's the distance by the time of day alone. Moving both round the week by the same amount changes neither their distance nor whether they conflict, so midnight makes no difference.
 - Given the calls and the window that were loaded for it, a computed report has every pair on one platform that's closer than the window, and no other. Each is there once, with its distance, in order of both train numbers and then both positions. So all the conflicts between the same two trains are together. Two trains that are on one platform in the same second of the week are always in it. It's refused for its size only if it would have over 50,000 conflicts.
 - A conflict shows each call with the days of just those runs that come within the window of the other call, from Monday to Sunday. Each has at least one. Picking out a day keeps exactly the conflicts that have it in either list, unchanged and in order.
+- Given the calls that were loaded for the version and the station, `call_count` is how many of them there are, or how many arrive on the day that's asked for, and `train_count` is how many different trains make those. Each is 0 only if there's no such call. If every call is daily, each day's counts are the week's.
 
 **Edits**
 - An edit starts from the train's loaded calls in order of position, and hands back the new ones at positions 1, 2 and so on, with none lost, repeated or reordered.
 - The days that are worked out for a train's first call are the train's own. On each run, a later call arrives at the first such time of day since the train left the one before.
 - Shifting a train moves both times of every call by just that many seconds, modulo one day, and each of the call's runs by that many round the week. It changes nothing else, and the opposite shift undoes it.
-- A saved edit is judged at every station of the old and new calls that db_group hands back. Given those old calls and the station's calls after the edit, the cache is told to discard the report exactly when an old or a new call is within the window of another, by the time of day. When it isn't, the old report equals the one that would be computed afresh, whatever the edit did to the days.
+- A saved edit is judged at every station of the old and new calls that db_group hands back. Given those old calls and the station's calls after the edit, the cache is told to discard the report exactly when an old or a new call is within the window of another, by the time of day. When it isn't, the old conflicts equal those that would be computed afresh, whatever the edit did to the days.
 - When the database says that `PUT /stations/:code` changed a window, and only then, all reports are discarded.
 
 **Every route, including any that's added later**
@@ -92,7 +104,8 @@ An edit replies with the train's `calls` and `days`, which are empty once it's r
 
 ## What's only tested
 
-- The SQL, the cache, how days are spelled and stored, copying a version, which train and which change are handed to db_group, what each route passes to the proved functions, and the replies. The server is compared with a plain model over generated edits, copies, publishings and windows, with any days, times to the second and stays of up to a day. That compares every version's trains, its reports for the week and for a day as JSON and CSV, and each edit's `discarded_reports`.
+- The SQL, the cache, how days are spelled and stored, copying a version, which train and which change are handed to db_group, what each route passes to the proved functions, and the replies. The server is compared with a plain model over generated edits, copies, publishings and windows, with any days, times to the second and stays of up to a day. That compares every version's trains, its reports for the week and for a day as JSON and CSV, their counts, and each edit's `discarded_reports`.
+- That the calls which are counted are of that version and station alone, and of the same moment as the report's conflicts.
 - That trains which an older build stored run daily, published ones too.
 - That reports follow edits which race with each other or with a change of window, on one server or two. That an edit doesn't land after its version is published, that a copy has all or none of an edit, and that an edit is all or nothing through crashes and lost replies.
 - That writes which wait for a lock don't use up the database's connections, so other planners carry on, and that a later edit doesn't overtake them.
