@@ -75,25 +75,33 @@ An edit replies with the train's `calls` and `days`, which are empty once it's r
 
 ## What's proved
 
+The proofs cover what the service works out from the trains and windows that it has loaded. They don't see inside SQL or the libraries. So it's only tested that the right rows are loaded and saved, that locks are really taken and hold, and that a discarded report is really gone. So is the way from a request to these rules, and from their answers to the reply.
+
 **Reports**
-- The distance between two calls is that of the closest two seconds of the week for which they hold their platforms. If both are daily, it's the distance by the time of day alone. Moving both round the week by the same amount changes neither their distance nor whether they conflict, so midnight makes no difference.
-- Given the calls and the window that were loaded for it, a computed report has every pair on one platform that's closer than the window, and no other. Each is there once, with its distance, in order of both train numbers and then both positions. So all the conflicts between the same two trains are together. Two trains that are on one platform in the same second of the week are always in it. It's refused for its size only if it would have over 50,000 conflicts.
-- A conflict shows each call with the days of just those runs that come within the window of the other call, from Monday to Sunday. Each has at least one. Picking out a day keeps exactly the conflicts that have it in either list, unchanged and in order.
-- Given the calls that were loaded for the version and the station, `call_count` is how many of them there are, or how many arrive on the day that's asked for, and `train_count` is how many different trains make those. Each is 0 only if there's no such call. If every call is daily, each day's counts are the week's.
+- The distance between two calls is the shortest time, round the week, between one holding its platform and the other holding its own. If both are daily, only the time of day matters.
+- Moving two calls by the same amount changes neither their distance nor whether they conflict, so midnight makes no difference.
+- A report has every pair of calls on one platform that's closer than the window, and no other. So two trains that are on one platform at once are always in it.
+- Each pair is there once, with its distance, in order of both train numbers and then of the calls' places in their trains. So all the conflicts between two trains are together.
+- A report is refused for its size only if it would have over 50,000 conflicts.
+- Each call in a conflict shows the days of just the runs that conflict, from Monday to Sunday, and has at least one.
+- Picking out a day keeps exactly the conflicts that show that day, unchanged and in order.
+- `call_count` and `train_count` are exact, for the week or a day, and are 0 only if there's no call to count. If every call is daily, each day's counts are the week's.
 
 **Edits**
-- An edit starts from the train's loaded calls in order of position, and hands back the new ones at positions 1, 2 and so on, with none lost, repeated or reordered.
-- The days that are worked out for a train's first call are the train's own. On each run, a later call arrives at the first such time of day since the train left the one before.
-- Shifting a train moves both times of every call by just that many seconds, modulo one day, and each of the call's runs by that many round the week. It changes nothing else, and the opposite shift undoes it.
-- A saved edit is judged at every station of the old and new calls that db_group hands back. Given those old calls and the station's calls after the edit, the cache is told to discard the report exactly when an old or a new call is within the window of another, by the time of day. When it isn't, the old conflicts equal those that would be computed afresh, whatever the edit did to the days.
-- When the database says that `PUT /stations/:code` changed a window, and only then, all reports are discarded.
+- Numbering a train's calls to store them, and putting them back in order, loses, repeats and reorders none. That an edit passes all of its new calls to that step is only tested.
+- A train's first call is on the train's own days. Each later call arrives at the first such time of day after the train left the one before.
+- A shift moves every arrival and departure round the week by just that many seconds. It changes nothing else, and the opposite shift undoes it.
+
+**Stored reports**
+- An edit is checked at every station where the train called before, or calls now. It discards that station's report exactly when an old or a new call is within the window of another, by the time of day.
+- A report that an edit keeps has the conflicts that would be computed afresh, whatever the edit did to the days. That assumes that no other train changed meanwhile, and that the train's stored calls were numbered with no gaps.
+- A change of window discards every stored report, but that's only tested. What's proved is just that the step which discards them runs whenever the step which saves the window reports a change.
 
 **Every route, including any that's added later**
-- An edit only saves its train after the same transaction has locked its version and found it to be a draft, and is only judged by a window that it has locked. A version is only copied after it has been locked, and `POST /versions` only copies it into an id that it has just reserved.
-- The app's own code only writes to the database in the six functions that src/main.stet lists.
+- A train is only saved after its version has been locked and found to be a draft. The edit is only checked against windows that it has locked.
+- A version is only copied after it has been locked, and `POST /versions` only copies it into a new version.
+- The service's own code only writes to the database in the six functions that src/main.stet lists.
 - Each route but the health check asks for a caller who is signed in.
-
-**Where the proofs stop.** They know which functions are called and with what, but not what a SQL statement or a library does. So they take it that the queries load the right rows, that the locks hold, that db_group stores the calls that it's handed, and that the cache forgets what it's told to. The discard rule also takes it that only the edited train changed, and that its stored positions had no gaps.
 
 ## What's checked at run time
 
@@ -104,7 +112,7 @@ An edit replies with the train's `calls` and `days`, which are empty once it's r
 
 ## What's only tested
 
-- The SQL, the cache, how days are spelled and stored, copying a version, which train and which change are handed to db_group, what each route passes to the proved functions, and the replies. The server is compared with a plain model over generated edits, copies, publishings and windows, with any days, times to the second and stays of up to a day. That compares every version's trains, its reports for the week and for a day as JSON and CSV, their counts, and each edit's `discarded_reports`.
+- The SQL, the cache, how days are spelled and stored, copying a version, which train an edit saves and with which calls, which day a report is picked out for, what else each route passes to the proved functions, and the replies. The server is compared with a plain model over generated edits, copies, publishings and windows, with any days, times to the second and stays of up to a day. That compares every version's trains, its reports for the week and for a day as JSON and CSV, their counts, and each edit's `discarded_reports`.
 - That the calls which are counted are of that version and station alone, and of the same moment as the report's conflicts.
 - That trains which an older build stored run daily, published ones too.
 - That reports follow edits which race with each other or with a change of window, on one server or two. That an edit doesn't land after its version is published, that a copy has all or none of an edit, and that an edit is all or nothing through crashes and lost replies.
