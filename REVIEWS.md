@@ -43,3 +43,39 @@ I saw each of these. All but the last are as README.md or NOTES.md says, but eac
 - Strangers, a planner on staff routes, reused keys, odd times, days, platforms, numbers and codes, and SQL against a published version.
 - The report of 50,000 conflicts (0.45 s afresh, and 1.7 s for 30 at once), day-long stays at a full station, and an edit that touches 400 full stations (2.9 s).
 - Five slips, planted together in a scratch copy, passed every proof. They were in `reports.discard_all`, `stations.change_window`, `train_edits.calls_of`, `versions.lock` and `Report.on_day`. None is in the program, but README.md called the first three proved, and has been corrected.
+
+## 2027-01-07, second review, of commit a3a3b1b
+
+One new bug, which loses a planner's save. The code is the same as above, so that bug is still open too.
+
+### Bug: an earlier save replaces later ones that all got 200
+
+**Input.** One server. Every request goes through the API.
+
+1. Add `YRK`, and give version 1 a million calls, as in steps 1 and 2 above.
+2. Send three `POST /versions` with `"copy_of": 1` at once. They took 15 s each, one after another, and ended at about 45 s. On a faster or slower machine, send as many as last 40 to 50 s.
+3. At 1, 3, 5 and so on to 39 s, send `PUT /versions/1/trains/9000`, without waiting for the reply before. Each has one call at `YRK`, and its platform is the second at which it's sent.
+4. When all have replied, send `GET /versions/1/trains/9000`.
+
+**The right answer** is platform `39`, the last save, which got 200. NOTES.md says that "the later save replaces the earlier", and README.md that a later edit doesn't overtake a write that's waiting.
+
+**What it did.** The train was on platform `17` in one run, and `15` in the other three. The first seven or eight saves got 503 after 30 s, as NOTES.md says. All the rest got 200, but the oldest of them was the one that was kept. So a save that was sent 24 s later was lost, and nothing told its planner.
+
+Two saves of one train are enough. During the same copies, save other trains at 8, 9 and 20 s, and train 9000 on platform 1 at 22 s and on platform 2 at 27 s. Both got 200, and it ended on platform 1 in two runs of three.
+
+The version needn't be large. With an empty draft whose row was locked from psql for 45 s in place of the copies, step 3 also ended on `17`. I only saw it after other writes to that version had timed out. With the lock held for 29 s, the order was kept.
+
+### For the owner to decide
+
+1. **After a restore from backup, a running server can give another version's report.** Dump the database, add version 2 empty, and open its report for `YRK`. Restore with `pg_restore --clean`, and copy a version that has a conflict there. The copy is also given id 2, and its report has counts of 2 and 2 but no conflicts, as JSON or as a spreadsheet. A newly started server shows the conflict. NOTES.md forbids other programs' writes, but nothing says to restart every server after a restore.
+2. **Many large edits at once can get 500,** "this needs more CPU time than a request's limit". Each was a shift of 200 calls in its own version of a million calls, which takes 0.6 s alone. Five of 30 failed, and one of 20. With 10 or 12 at once, one failed in two runs of nine, and with 8 or fewer none did. The failed shift that I checked wasn't saved. It's the library's limit, but NOTES.md only mentions 503.
+3. **Adding a station can hold up every report.** It waits for the edits that are under way, and later edits wait for it. With edits to 14 versions waiting like that, an unrelated report waited too. That was 19 s when I stood in for a slow edit by holding its lock from psql, and 0.4 s behind real ones. README.md says that waiting writes don't use up the connections.
+
+### What else was tried
+
+- Cutting half of the database's connections 75 times, during 31,000 shifts with retries and as many reports, on two servers. No shift was lost or made twice, and no report had a caller's train at an old time.
+- An upgrade from the build before days (06533fb), with both builds serving, a retry across the two, and going back, which is refused.
+- Hanging up during a copy and retrying with its key, which made one copy. SIGTERM during a copy gave 504, though the version was saved.
+- Paging each list one item at a time, and with wrong cursors. Names with NUL or emoji, unknown and repeated fields, a repeated `?day=`, and codes such as `007`, `1E5` and `TRUE` in the spreadsheet.
+- 200 reports at once, and the largest report with `STET_MEMORY` down to 256M. There it passes alone, and 7 of 12 at once got 503 or 507.
+- Once, a save that was waiting for a lock got 200 after 35 s, where NOTES.md gives 503 at 30 s. I couldn't repeat it.
