@@ -1239,7 +1239,7 @@ test "however many writes wait for a lock, they all finish and other planners ca
 test "a write that waits for 30 s is refused and isn't saved, unless it's a copy that has begun" {
   with_draft(ann => {
     (_, edits, copies) = tasks.all(
-      () => hold("select 1 from timetable_version for update", 50s),
+      () => keep_busy(50s),
       () => {
         wait(1s)
         tasks.map_index(5, i => put_train(ann, i, southbound).status())
@@ -1253,6 +1253,53 @@ test "a write that waits for 30 s is refused and isn't saved, unless it's a copy
     expect edits == [503, 503, 503, 503, 503] and copies.sorted() == [201, 201, 201, 201, 503]
     expect all_trains(ann, 1) == [] and ann.get("/versions").int_at("items.size") == 5
     expect put_train(ann, 1, southbound).status() == 200
+  })
+}
+
+fn put_on_platform(client: TestClient, number: Int, platform: Int) -> Reply {
+  put_train(client, number, ["YRK {platform} 10:00:00 10:01:00"])
+}
+
+fn platform_of(client: TestClient, number: Int) -> Text {
+  client.get("/versions/1/trains/{number}").text_at("calls.0.platform")
+}
+
+// Keeps every version busy, as a long copy would.
+fn keep_busy(time: Duration) { hold("select 1 from timetable_version for update", time) }
+
+test "the later of two waiting saves is kept, though the saves before them timed out" {
+  with_draft(ann => {
+    // Each is the second at which it's sent, the train and its platform.
+    saves = [(8, 1, 4), (9, 2, 4), (20, 3, 4), (22, 9000, 1), (27, 9000, 2)]
+    (_, statuses) = tasks.all(
+      () => keep_busy(45s),
+      () => tasks.map(saves, ((second, number, platform)) => {
+        wait(1s * second)
+        put_on_platform(ann, number, platform).status()
+      }),
+    )
+
+    expect statuses == [503, 503, 200, 200, 200]
+    expect ann.get("/versions/1/trains").json_at("items") == `[{"number":3},{"number":9000}]`
+    expect platform_of(ann, 9000) == "2"
+  })
+}
+
+test "a save whose token is slow to be looked up doesn't replace a later one" {
+  with_draft(ann => {
+    _ = tasks.all(
+      () => hold("lock table account", 3s),
+      () => {
+        wait(1s)
+        expect put_on_platform(ann, 1, 1).status() == 200
+      },
+      () => {
+        wait(2s)
+        expect put_on_platform(admin(), 1, 2).status() == 200
+      },
+    )
+
+    expect platform_of(ann, 1) == "2"
   })
 }
 
