@@ -1303,6 +1303,53 @@ test "a save whose token is slow to be looked up doesn't replace a later one" {
   })
 }
 
+// With this, the table `landed` lists the platform of each call that's saved, in order.
+const record_saves: [Sql] = [
+  "create table landed (id serial, platform text)",
+  """
+    create function record() returns trigger language plpgsql
+    as $$ begin insert into landed (platform) values (new.platform); return null; end $$
+    """,
+  """
+    create trigger record after insert or update on train_call
+    for each row execute function record()
+    """,
+]
+
+type Gap = Int where 1 <= it <= 5
+type BusySeconds = Int where 25 <= it <= 55
+type SignInSeconds = Int where 0 <= it <= 12
+
+// It's sent `gap` seconds after the one before.
+data TimedSave { gap: Gap, is_by_admin: Bool }
+
+test "a version's saves land in the order that they arrived, and only a wait of 30 s is refused" (
+  saves: [TimedSave; 12],
+  busy: BusySeconds,
+  slow_sign_in: SignInSeconds,
+) {
+  set_time_limit(5m)
+  with_draft(ann => {
+    for statement in record_saves { expect write_by_hand(statement) }
+
+    // The half second keeps a save's last moment apart from the end of the wait.
+    sent_at = List.filled_by(saves.size, i => 1s * saves[..i + 1].sum(save => save.gap) - 500ms)
+    (_, _, statuses) = tasks.all(
+      () => keep_busy(1s * busy),
+      () => hold("lock table account", 1s * slow_sign_in),
+      () => tasks.map_index(saves.size, i => {
+        wait(sent_at[i])
+        put_on_platform(if saves[i].is_by_admin { admin() } else { copy ann }, 1, i).status()
+      }),
+    )
+
+    expect statuses == sent_at.map(sent => if sent + 30s < 1s * busy { 503 } else { 200 })
+    saved = List.filled_by(saves.size, i => i).filter(i => statuses[i] == 200)
+    landed = test_db.rows("select platform from landed order by id")
+    expect landed.filter_map(row => row[0]?.to_int()) == saved
+  })
+}
+
 // With this, an edit to train N stops as it commits, while the test holds lock N.
 const pause_in_edit: [Sql] = [
   """
