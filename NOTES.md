@@ -13,6 +13,7 @@
 10. Where every train runs daily, a report has the pairs, order and distances that the times of day alone would give.
 11. A report counts its own version's calls at its own station, and no others.
 12. Where every train runs daily, each day's counts are the week's.
+13. Of my saves of one train that got 200 from one server, the last to arrive is the one that's kept.
 
 ## Other rules
 - A call holds its platform from its arrival to its departure, both included. If the departure is the earlier time of day, the train stands over midnight.
@@ -31,4 +32,4 @@
 - Stored reports are in each server's memory, for up to a day. No other program may write to the tables, since that wouldn't discard them.
 - Publishing can't be undone, and several versions may be published. A published version's trains can't be corrected by hand in the database either. Versions and stations are never deleted.
 - Storage has no limit. Each copy of a million calls takes about 180 MB.
-- A version's edits take turns, and wait while it's being copied. Each server makes up to four copies at once. A write that has waited 30 seconds gets 503 and isn't saved, but a copy that has begun has 5 minutes.
+- A version's edits take turns, and wait while it's being copied. On one server they take effect in the order that they arrived, whichever others time out. An edit has arrived once the server has read all of it, so a slow upload can be overtaken. Each server makes up to four copies at once. A write that has waited 30 seconds gets 503 and isn't saved, but a copy that has begun has 5 minutes.

@@ -91,7 +91,10 @@ fn main() {
           host,
           port,
           http_config,
-          request => access.sign_in(request, admin_token),
+          request => write_queues.sign_in_by_turn(
+            request.without_body(),
+            () => access.sign_in(request, admin_token),
+          ),
           http.json_errors,
           add_routes,
           order: write_queues.InTurn { max_body: http_config.max_body },

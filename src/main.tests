@@ -1286,6 +1286,7 @@ test "the later of two waiting saves is kept, though the saves before them timed
 }
 
 test "a save whose token is slow to be looked up doesn't replace a later one" {
+  path = each("/versions/1/trains/1", "/versions/01/trains/1", "/versions/%31/trains/1")
   with_draft(ann => {
     _ = tasks.all(
       () => hold("lock table account", 3s),
@@ -1295,7 +1296,7 @@ test "a save whose token is slow to be looked up doesn't replace a later one" {
       },
       () => {
         wait(2s)
-        expect put_on_platform(admin(), 1, 2).status() == 200
+        expect admin().put(path, train_json(["YRK 2 10:00:00 10:01:00"])).status() == 200
       },
     )
 
