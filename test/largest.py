@@ -1,64 +1,10 @@
 #!/usr/bin/env python3
 """Runs two copies of the built server on one database, with the largest inputs that they allow."""
-import json
-import os
-import subprocess
 import sys
-import tempfile
-import time
-import urllib.error
-import urllib.request
 from concurrent.futures import ThreadPoolExecutor
 
-TOKEN = "a-token-for-this-script-alone"
-PORTS = [int(os.environ["PORT"]) + offset for offset in (0, 1)]
-DAYS = ["Mon", "Tue", "Wed", "Thu", "Fri", "Sat", "Sun"]
-
-
-def send(method, path, body=None, expect=200, server=0):
-    request = urllib.request.Request(
-        f"http://127.0.0.1:{PORTS[server]}{path}",
-        method=method,
-        data=None if body is None else json.dumps(body).encode(),
-        headers={"authorization": f"Bearer {TOKEN}", "content-type": "application/json"},
-    )
-    started = time.monotonic()
-    try:
-        reply = urllib.request.urlopen(request, timeout=200)
-    except urllib.error.HTTPError as refusal:
-        reply = refusal
-    data = reply.read()
-    if (seconds := time.monotonic() - started) > 0.2:
-        print(f"{method} {path}: {len(data)} bytes in {seconds:.1f} s", flush=True)
-    assert reply.status == expect, (method, path, reply.status, data[:300])
-    return json.loads(data) if "json" in reply.headers.get("content-type", "") else data
-
-
-def wait_until_up(server):
-    for _ in range(600):
-        try:
-            return send("GET", "/stations", server=server)
-        except OSError:
-            time.sleep(0.1)
-    raise AssertionError("the server didn't start")
-
-
-def call(station, platform, second):
-    second %= 86400
-    clock = f"{second // 3600:02}:{second // 60 % 60:02}:{second % 60:02}"
-    return {"station": station, "platform": platform, "arrival": clock, "departure": clock}
-
-
-def new_version(**more):
-    return f"/versions/{send('POST', '/versions', {'name': 'Draft', **more}, expect=201)['id']}"
-
-
-def set_window(station, seconds):
-    send("PUT", f"/stations/{station}", {"clearance_seconds": seconds}, expect=204)
-
-
-def counts(report):
-    return report["call_count"], report["train_count"]
+from harness import DAYS, STATIONS, call, counts, id_of, new_version, running, send, set_window
+from harness import sql, version_of_long_trains
 
 
 def edits_at_once_on_both_servers():
@@ -175,53 +121,23 @@ def the_largest_report_of_weekly_trains():
 
 def the_largest_edit():
     """A train of 200 calls, each at a full station, in a version of a million calls."""
-    stations = [f"S{i}" for i in range(200)]
-    for station in stations:
-        set_window(station, 10)
-    version = new_version()
-    version_id = version.split("/")[-1]
-    seed = f"""
-        insert into train select {version_id}, n from generate_series(1, 4999) n;
-        insert into train_call
-        select {version_id}, n, i + 1, 'S' || i, '1', at, at
-        from generate_series(1, 4999) n, generate_series(0, 199) i,
-          lateral (select time '00:00' + n * interval '17 seconds' as at) times;
-        analyze train, train_call"""
-    subprocess.run(["psql", "-q", os.environ["DATABASE_URL"], "-c", seed], check=True)
+    version = version_of_long_trains(4999)
+    sql("analyze train, train_call")
 
     train = f"{version}/trains/5000"
-    calls = [call(station, "1", -60) for station in stations]
+    calls = [call(station, "1", -60) for station in STATIONS]
     assert send("PUT", train, {"calls": calls})["discarded_reports"] == []
-    assert send("POST", f"{train}/shift", {"seconds": 70})["discarded_reports"] == sorted(stations)
+    assert send("POST", f"{train}/shift", {"seconds": 70})["discarded_reports"] == sorted(STATIONS)
 
     if "--copy" in sys.argv:  # slow/largest_copy.sh passes this.
-        version = new_version(copy_of=int(version_id))
+        version = new_version(copy_of=id_of(version))
     report = send("GET", f"{version}/stations/S199/conflicts")
     assert len(report["conflicts"]) == 1 and counts(report) == (5000, 5000)
 
 
-with tempfile.TemporaryFile("w+") as log:
-    servers = [
-        subprocess.Popen(
-            [os.environ["PROGRAM"]],
-            env={**os.environ, "PORT": str(port), "ADMIN_TOKEN": TOKEN},
-            stderr=log,
-        )
-        for port in PORTS
-    ]
-    try:
-        for index in (0, 1):
-            wait_until_up(index)
-        edits_at_once_on_both_servers()
-        changes_of_days_at_once_on_both_servers()
-        the_largest_report()
-        the_largest_report_of_weekly_trains()
-        the_largest_edit()
-    except BaseException:
-        log.seek(0)
-        print("".join(log.readlines()[-10:]))
-        raise
-    finally:
-        for process in servers:
-            process.terminate()
-            process.wait()
+with running(servers=2):
+    edits_at_once_on_both_servers()
+    changes_of_days_at_once_on_both_servers()
+    the_largest_report()
+    the_largest_report_of_weekly_trains()
+    the_largest_edit()
