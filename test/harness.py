@@ -34,11 +34,11 @@ def send(method, path, body=None, expect=200, server=0):
 
 
 def wait_until_up(server):
-    for _ in range(600):
+    for _ in range(3000):
         try:
             return send("GET", "/stations", server=server)
         except OSError:
-            time.sleep(0.1)
+            time.sleep(0.02)
     raise AssertionError("the server didn't start")
 
 
