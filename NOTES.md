@@ -31,5 +31,6 @@
 - A change of window waits for the edits that are under way, in any version, and later edits wait for it.
 - Stored reports are in each server's memory, for up to a day. No other program may write to the tables, since that wouldn't discard them.
 - Publishing can't be undone, and several versions may be published. A published version's trains can't be corrected by hand in the database either. Versions and stations are never deleted.
-- Storage has no limit. Each copy of a million calls takes about 180 MB.
+- Storage has no limit. Each copy of a million calls takes about 130 MB.
+- From the moment that a copy is made, its edits and reports take about as long as its source's, however many versions there are, and with no upkeep by hand.
 - A version's edits take turns, and wait while it's being copied. On one server they take effect in the order that they arrived, whichever others time out. An edit has arrived once the server has read all of it, so a slow upload can be overtaken. Each server makes up to four copies at once. A write that has waited 30 seconds gets 503 and isn't saved, but a copy that has begun has 5 minutes.

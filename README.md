@@ -4,7 +4,7 @@ An HTTP service on Postgres that stores timetable versions, and reports each pai
 
 ## Running it
 
-Build it with `stet build`, which writes tmp/main. It needs Postgres 14 or later, and creates its own tables. Any number of copies can share a database. A build from before trains had days won't start once this one has. Stop any that are still serving before you give a train days, since they'd ignore or lose them.
+Build it with `stet build`, which writes tmp/main. It needs Postgres 14 or later, and creates its own tables. Any number of copies can share a database. A build from before trains had days won't start once this one has. Stop any that are still serving before you give a train days, since they'd ignore or lose them. Any older build that's still serving also loses its index of stations' calls, and slows down, so replace them all together.
 
     export ADMIN_TOKEN=$(openssl rand -hex 16)
     kit/bin/with-database tmp/main &
@@ -118,5 +118,6 @@ The proofs cover what the service works out from the trains and windows that it 
 - That reports follow edits which race with each other or with a change of window, on one server or two. That an edit doesn't land after its version is published, that a copy has all or none of an edit, and that an edit is all or nothing through crashes and lost replies.
 - That writes which wait for a lock don't use up the database's connections, so other planners carry on, and that a later edit doesn't overtake them.
 - That a version's saves on one server land in the order that they arrived, over generated waits for the version and for signing in, with some saves timing out.
+- That edits and reports read as little in a new copy as in its source, whatever Postgres's statistics say. slow/full_versions.sh times them at full size, and is run by hand.
 - Signing in, including that only the present `ADMIN_TOKEN` signs in as account 1, and that a token which an older build gave it has ended.
 - Which routes are for staff alone, and the other limits above. Copying a million calls is tested by slow/largest_copy.sh, which is run by hand.

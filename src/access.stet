@@ -94,5 +94,10 @@ pub fn calls_in(version_id: Int) -> sql.Rows<Calls> {
   Calls.rows().where("version_id = {version_id}").read_only()
 }
 
+// The `+ 0` matches the index of stations' calls, and keeps Postgres from using the primary key.
+pub fn calls_at(version_id: Int, station: Str) -> sql.Rows<Calls> {
+  Calls.rows().where("station = {station} and version_id + 0 = {version_id}").read_only()
+}
+
 pub fn writable_trains() -> sql.Writable<Trains, sql.Everyone> { Trains.rows() }
 pub fn writable_calls() -> sql.Writable<Calls, sql.Everyone> { Calls.rows() }

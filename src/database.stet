@@ -148,5 +148,21 @@ pub Migrations is db.Schema {
       "add_call_days",
       "alter table train_call add column days text not null default '1111111'",
     ).block_rollback(),
+
+    // Postgres takes a version that's newer than its statistics to have one call. Any index that
+    // begins with version_id then looks as good as any other, and the wrong one reads the whole
+    // version. So it's left no choice: the primary key is only of use for finding a version's or a
+    // train's calls, and this for a station's, which access.calls_at asks for by `version_id + 0`.
+    db.step(
+      "index_calls_at_station",
+      """
+        create index concurrently if not exists train_call_at_station
+        on train_call (station, (version_id + 0))
+        """,
+    ),
+    db.step(
+      "drop_train_call_by_station",
+      "drop index concurrently if exists train_call_by_station",
+    ),
   ]
 }

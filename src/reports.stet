@@ -30,8 +30,8 @@ pub fn Report.on_day(take self, day: Day) -> Report {
 
 fn calls_at(edit tx: Tx, version_id: Int, station: StationCode) -> List<StationCall> {
   tx.all<StationCall>("""
-    select train, position, platform, arrival, departure, days from {access.calls_in(version_id)}
-    where station = {station} order by train, position
+    select train, position, platform, arrival, departure, days
+    from {access.calls_at(version_id, station)} order by train, position
     """)
 }
 
