@@ -1500,7 +1500,31 @@ test "a stranger can't read or change anything" {
 type Expected {
   versions: List<model.Version> = [model.Version {}],
   windows: List<Int> = [240, 240],
+  backup: (List<model.Version>, List<Int>)? = none,
 }
+
+// These copy the rows out and back, since a scene can't run pg_dump. test/restores.py does.
+const back_up_rows: Sql = """
+  do $$ declare name text; begin
+    foreach name in array '\{st_cache_version,station,timetable_version,train,train_call}'::text[] loop
+      execute format('drop table if exists old_%1$s; create table old_%1$s as table %1$s', name);
+    end loop;
+  end $$
+  """
+
+const restore_rows: Sql = """
+  do $$ declare
+    names text[] = '\{st_cache_version,station,timetable_version,train,train_call}';
+    name text;
+  begin
+    set constraints all immediate;
+    foreach name in array names loop execute format('alter table %s disable trigger user', name); end loop;
+    execute 'truncate ' || array_to_string(names, ',');
+    foreach name in array names loop execute format('insert into %1$s table old_%1$s', name); end loop;
+    foreach name in array names loop execute format('alter table %s enable trigger user', name); end loop;
+    perform setval('timetable_version_id_seq', max(id)) from timetable_version;
+  end $$
+  """
 
 fn Expected.id(self, pick: model.Pick) -> Int { pick % @versions.size + 1 }
 
@@ -1553,6 +1577,14 @@ fn Expected.act(edit self, client: TestClient, action: model.Action) {
       @versions[id - 1].is_published = true
       expect client.post("/versions/{id}/publish", "").status() == 200
     }
+    :back_up => {
+      @backup = (@versions, @windows)
+      expect write_by_hand(back_up_rows)
+    }
+    :restore => {
+      (@versions, @windows) = @backup else panic("there's no backup")
+      expect write_by_hand(restore_rows)
+    }
   }
 }
 
@@ -1577,9 +1609,9 @@ fn Expected.compare(self, client: TestClient, day: Int) {
   }
 }
 
-type Actions = List<model.Action> where 6 <= it.size <= 14
+type Actions = List<model.Action> where 8 <= it.size <= 18
 
-test "after any edits, the trains, reports and discards are those of a plain model" (
+test "after any edits and restores, the trains, reports and discards are those of a plain model" (
   trains: [model.NewTrain; 3],
   actions: Actions,
 ) {
@@ -1589,6 +1621,7 @@ test "after any edits, the trains, reports and discards are those of a plain mod
     var expected = Expected {}
     for i, train in trains { expected.act(ann, :put(0, 8 + i, train)) }
     expected.act(ann, :add_version(some(0)))
+    expected.act(ann, :back_up)
     expected.compare(ann, day: 6)
 
     for step, action in actions {

@@ -63,6 +63,8 @@ pub type Action =
   | set_window(Station, Length)
   | add_version(Pick?)
   | publish(Pick)
+  | back_up
+  | restore
 
 // ## Calls
 

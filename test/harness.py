@@ -15,6 +15,7 @@ STATIONS = [f"S{i}" for i in range(200)]
 
 
 def send(method, path, body=None, expect=200, server=0):
+    """Returns the reply's body. With `expect=None`, it may have any status."""
     request = urllib.request.Request(
         f"http://127.0.0.1:{PORTS[server]}{path}",
         method=method,
@@ -29,7 +30,7 @@ def send(method, path, body=None, expect=200, server=0):
     data = reply.read()
     if (seconds := time.monotonic() - started) > 0.2:
         print(f"{method} {path}: {len(data)} bytes in {seconds:.1f} s", flush=True)
-    assert reply.status == expect, (method, path, reply.status, data[:300])
+    assert expect in (reply.status, None), (method, path, reply.status, data[:300])
     return json.loads(data) if "json" in reply.headers.get("content-type", "") else data
 
 

@@ -1,6 +1,7 @@
 #!/usr/bin/env python3
 """Restores the database from a backup, while two servers that have stored reports keep running."""
 import os
+import re
 import subprocess
 
 from harness import counts, id_of, new_version, running, send, set_window
@@ -21,9 +22,13 @@ def put_train(version, number, arrival, departure):
     send("PUT", f"{version}/trains/{number}", {"calls": [call]})
 
 
+def path(version, station="YRK"):
+    return f"{version}/stations/{station}/conflicts"
+
+
 def reports(version, station="YRK"):
     """The report from each server."""
-    return [send("GET", f"{version}/stations/{station}/conflicts", server=i) for i in (0, 1)]
+    return [send("GET", path(version, station), server=i) for i in (0, 1)]
 
 
 def distances(report):
@@ -49,7 +54,7 @@ def a_copy_gets_the_id_of_a_lost_version():
     assert copy == lost
     for server, report in enumerate(reports(copy)):
         assert distances(report) == [60] and counts(report) == (2, 2), report
-        sheet = send("GET", f"{copy}/stations/YRK/conflicts.csv", server=server)
+        sheet = send("GET", f"{path(copy)}.csv", server=server)
         assert len(sheet.splitlines()) == 2, sheet
 
 
@@ -64,6 +69,56 @@ def a_lost_station_is_added_again():
     assert [report["clearance_seconds"] for report in reports(draft, "DON")] == [240, 240]
 
 
+def restore_by_steps(script, after_each):
+    """Runs the script a statement or so at a time, and calls `after_each` in between."""
+    command = ["psql", "-XqAt", "-v", "ON_ERROR_STOP=1", DATABASE]
+    with subprocess.Popen(command, stdin=subprocess.PIPE, stdout=subprocess.PIPE, text=True) as psql:
+        for step in re.split(r"^(?=--\n-- |INSERT |DROP |ALTER |DELETE )", script, flags=re.M):
+            psql.stdin.write(f"{step}\nselect 'done';\n")
+            psql.stdin.flush()
+            assert "done\n" in psql.stdout, step
+            after_each()
+    assert psql.returncode == 0
+
+
+def dump_as_sql(*options):
+    return subprocess.check_output(["pg_dump", *options, DATABASE], text=True)
+
+
+def dump_of_rows_alone():
+    """This restore leaves the tables and their triggers as they are."""
+    tables = ["train_call", "train", "timetable_version", "station", "st_cache_version"]
+    rows = dump_as_sql("--data-only", *(f"--table={table}" for table in tables))
+    rows = rows.replace("'search_path', ''", "'search_path', 'public'")  # The triggers need it.
+    return "".join(f"DELETE FROM {table};\n" for table in tables) + rows
+
+
+def reports_are_read_during_a_restore(dump):
+    """A report that's read while a table is half filled mustn't be kept."""
+    unread, edited = draft_with_a_conflict(), draft_with_a_conflict()
+    script = dump()
+    put_train(edited, 2, "08:04:00", "08:05:00")
+    assert [distances(report) for report in reports(edited)] == [[120], [120]]
+    is_under_way = False
+
+    def read():
+        """Leaves `unread` alone until a request fails, so that it's first stored in the restore."""
+        nonlocal is_under_way
+        is_under_way = is_under_way or "conflicts" not in send("GET", path(edited), expect=None)
+        if is_under_way:
+            send("GET", path(unread), expect=None)
+
+    restore_by_steps(script, read)
+    assert [distances(report) for report in reports(unread)] == [[60], [60]]
+
+    # This brings the cache's counter back to where it was for the edit that's lost.
+    put_train(edited, 2, "08:05:00", "08:06:00")
+    assert [distances(report) for report in reports(edited)] == [[180], [180]]
+
+
 with running(servers=2):
     a_copy_gets_the_id_of_a_lost_version()
     a_lost_station_is_added_again()
+    reports_are_read_during_a_restore(lambda: dump_as_sql("--clean"))
+    reports_are_read_during_a_restore(lambda: dump_as_sql("--clean", "--inserts"))
+    reports_are_read_during_a_restore(dump_of_rows_alone)
