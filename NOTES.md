@@ -4,7 +4,7 @@
 1. A station's report has every pair of calls that are on one platform closer together than its clearance window at some time in the week, and no other pair.
 2. Midnight makes no difference: a departure at 23:58 on Sunday and an arrival at 00:01 on Monday are three minutes apart. Shifting every train by the same amount changes neither a report's pairs nor their distances.
 3. Each conflicting pair of calls is in a report once, however many days it conflicts on, and all the conflicts between the same two trains are together, in order of both train numbers.
-4. The report that I read or download, for the week or one day, is the one that would be computed afresh, whoever has just edited a train or changed a window. That includes an edit that changed only the days, or only a time at another station. It goes for the counts too, even after an edit that discarded no report.
+4. The report that I read or download, for the week or one day, is the one that would be computed afresh, whoever has just edited a train or changed a window, and even after a restore from backup. That includes an edit that changed only the days, or only a time at another station. It goes for the counts too, even after an edit that discarded no report.
 5. An edit changes a train, its days and all of its calls together, or not at all, and changes no other train or version.
 6. A published version's trains, and their days, never change.
 7. A copy has its source's trains and their days as they were at one moment, and never part of an edit.
@@ -29,7 +29,7 @@
 - If two planners save one train, the later save replaces the earlier. Shifts add up.
 - A station's window applies to published versions too, so changing it changes their reports. It discards every stored report.
 - A change of window waits for the edits that are under way, in any version, and later edits wait for it.
-- Stored reports are in each server's memory, for up to a day. No other program may write to the tables, since that wouldn't discard them.
+- Stored reports are in each server's memory, for up to a day. No other program may write to the tables, since that needn't discard them. A restore from backup does discard them, on every running server, and so does a restart of Postgres. While a restore is under way, a request may fail, or see only the rows that have been loaded.
 - Publishing can't be undone, and several versions may be published. A published version's trains can't be corrected by hand in the database either. Versions and stations are never deleted.
 - Storage has no limit. Each copy of a million calls takes about 130 MB.
 - From the moment that a copy is made, its edits and reports take about as long as its source's, however many versions there are, and with no upkeep by hand.

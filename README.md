@@ -22,6 +22,8 @@ That starts a development database too. To use your own, set `DATABASE_URL` and 
 
 Train 205 now arrives at 00:01, so the sheet has one conflict, of 180 seconds.
 
+Back up and restore the database with Postgres's own tools. Servers can keep running through a restore, and their reports are right as soon as it has finished. Their edits of large versions are slow on a backup that an older build made, until one of them is restarted and has migrated it.
+
 ## Days of running
 
 Save a train with `days` beside its `calls`, as in `"days": ["Fri", "Sun"]`. They're one to seven of `Mon`, `Tue`, `Wed`, `Thu`, `Fri`, `Sat` and `Sun`, in any order and with no repeats. Left out, they're all seven, even when you replace a train that had fewer. Trains that were stored before there were days run daily. A reply always lists days from Monday to Sunday.
@@ -113,6 +115,7 @@ The proofs cover what the service works out from the trains and windows that it 
 ## What's only tested
 
 - The SQL, the cache, how days are spelled and stored, copying a version, which train an edit saves and with which calls, which day a report is picked out for, what else each route passes to the proved functions, and the replies. The server is compared with a plain model over generated edits, copies, publishings and windows, with any days, times to the second and stays of up to a day. That compares every version's trains, its reports for the week and for a day as JSON and CSV, their counts, and each edit's `discarded_reports`.
+- That reports follow a restore, on running servers, even if they were read while it was under way. The model's actions include restores, and test/restores.py uses pg_dump. No test restores Postgres's own files, or a template database.
 - That the calls which are counted are of that version and station alone, and of the same moment as the report's conflicts.
 - That trains which an older build stored run daily, published ones too.
 - That reports follow edits which race with each other or with a change of window, on one server or two. That an edit doesn't land after its version is published, that a copy has all or none of an edit, and that an edit is all or nothing through crashes and lost replies.

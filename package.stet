@@ -9,4 +9,5 @@ limits src/main.stet
   only src/access may use server/tables
   only src/stations may use src/access.writable_stations
   only src/versions may use src/access.writable_versions, src/access.writable_trains, src/access.writable_calls
-  only src/train_edits may use db.unchecked, server/db_group.update
+  only src/train_edits may use server/db_group.update
+  only src/train_edits, src/eras may use db.unchecked

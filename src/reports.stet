@@ -7,6 +7,7 @@ import ./access
 import ./conflicts { Conflict }
 import ./counts { Counts }
 import ./entries { Entry }
+import ./eras
 import ./stations { Station }
 import ./timetable { StationCall, StationCode, TrainNumber, WeeklyCall, Window }
 import ./week { Day }
@@ -49,10 +50,10 @@ fn all_conflicts(calls: [StationCall], window: Window) -> List<Conflict> {
   found
 }
 
-data ReportOf is Json { version_id: Int, station: StationCode }
+data ReportOf is Json { version_id: Int, station: StationCode, era: Text }
 
-// The cache forgets by owner, so each report is its own.
-fn ReportOf.owner(self) -> Text { "{@version_id}/{@station}" }
+// The cache forgets by owner, so each report is its own, in every era.
+fn owner_of(version_id: Int, station: StationCode) -> Text { "{version_id}/{station}" }
 
 ReportOf is cached.Question<Text> {
   name = "conflict_reports"
@@ -94,13 +95,15 @@ ReportOf is cached.Question<Text> {
 
 // Returns the stored report, or computes and stores it.
 pub fn get(edit tx: Tx, version_id: Int, station: StationCode) -> Report {
-  // It's stored under the owner that `follow_edit` forgets.
+  // It's stored under the present era, and the owner that `follow_edit` forgets.
   claim before cached.get<ReportOf, Text>(_, owner, asked) {
-    asked == ReportOf { version_id, station } and owner == asked.owner()
+    owner == owner_of(version_id, station) and any eras.current(_, version, code) returned era {
+      version == version_id and code == station and asked == ReportOf { version_id, station, era }
+    }
   }
 
-  question = ReportOf { version_id, station }
-  cached.get(edit tx, question.owner(), question)
+  era = eras.current(edit tx, version_id, station)
+  cached.get(edit tx, owner_of(version_id, station), ReportOf { version_id, station, era })
 }
 
 // The counts aren't stored with the report, since they change with edits that don't discard it.
@@ -138,7 +141,7 @@ pub fn follow_edit(
 
   claim if succeeds {
     result == any cached.forget<ReportOf, Text>(_, owner) returned _ {
-      owner == ReportOf { version_id, station: station.code }.owner()
+      owner == owner_of(version_id, station.code)
     }
   }
 
@@ -152,7 +155,7 @@ pub fn follow_edit(
 
   is_discarded = edit_discards(station, train, before, calls)
   if is_discarded {
-    cached.forget<ReportOf, Text>(edit tx, ReportOf { version_id, station: station.code }.owner())
+    cached.forget<ReportOf, Text>(edit tx, owner_of(version_id, station.code))
   }
 
   is_discarded

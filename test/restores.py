@@ -70,15 +70,18 @@ def a_lost_station_is_added_again():
 
 
 def restore_by_steps(script, after_each):
-    """Runs the script a statement or so at a time, and calls `after_each` in between."""
+    """Runs a statement or so at a time, and calls `after_each` once rows have begun to load."""
     command = ["psql", "-XqAt", "-v", "ON_ERROR_STOP=1", DATABASE]
+    is_loading = False
     with subprocess.Popen(command, stdin=subprocess.PIPE, stdout=subprocess.PIPE, text=True) as psql:
-        for step in re.split(r"^(?=--\n-- |INSERT |DROP |ALTER |DELETE )", script, flags=re.M):
+        for step in re.split(r"^(?=-- Name|-- Data|INSERT )", script, flags=re.M):
             psql.stdin.write(f"{step}\nselect 'done';\n")
             psql.stdin.flush()
             assert "done\n" in psql.stdout, step
-            after_each()
-    assert psql.returncode == 0
+            is_loading = is_loading or step.startswith("-- Data")
+            if is_loading:
+                after_each()
+    assert psql.returncode == 0 and is_loading
 
 
 def dump_as_sql(*options):
@@ -95,21 +98,13 @@ def dump_of_rows_alone():
 
 def reports_are_read_during_a_restore(dump):
     """A report that's read while a table is half filled mustn't be kept."""
-    unread, edited = draft_with_a_conflict(), draft_with_a_conflict()
+    untouched, edited = draft_with_a_conflict(), draft_with_a_conflict()
     script = dump()
     put_train(edited, 2, "08:04:00", "08:05:00")
     assert [distances(report) for report in reports(edited)] == [[120], [120]]
-    is_under_way = False
 
-    def read():
-        """Leaves `unread` alone until a request fails, so that it's first stored in the restore."""
-        nonlocal is_under_way
-        is_under_way = is_under_way or "conflicts" not in send("GET", path(edited), expect=None)
-        if is_under_way:
-            send("GET", path(unread), expect=None)
-
-    restore_by_steps(script, read)
-    assert [distances(report) for report in reports(unread)] == [[60], [60]]
+    restore_by_steps(script, lambda: send("GET", path(untouched), expect=None))
+    assert [distances(report) for report in reports(untouched)] == [[60], [60]]
 
     # This brings the cache's counter back to where it was for the edit that's lost.
     put_train(edited, 2, "08:05:00", "08:06:00")
