@@ -587,6 +587,46 @@ test "a day's report has its conflicts unchanged and in order, and follows a cha
   })
 }
 
+// Checks that the report for each of `days` has just this conflict, and that other days have none.
+fn expect_only_on(client: TestClient, days: Str, conflict: Text) {
+  expect_days_at_york(client, [copy conflict])
+  for day in all_week.words() {
+    wanted: List<Text> = if days.contains(day) { [copy conflict] } else { [] }
+    expect_days_at_york(client, wanted, query: "?day={day}")
+  }
+}
+
+test "two trains that stand overnight together are in the next day's report, which counts neither" {
+  with_draft(ann => {
+    _ = put_on(ann, 1, "Sat", ["YRK 4 22:00:00 06:00:00"])
+    _ = put_on(ann, 2, "Sat", ["YRK 4 23:00:00 05:00:00"])
+    expect_only_on(ann, "Sat Sun", "1/1 [Sat] with 2/1 [Sat] (0)")
+    expect counted(ann, "YRK", query: "?day=Sat") == (2, 2)
+    expect counted(ann, "YRK", query: "?day=Sun") == (0, 0)
+
+    for number in [1, 2] { _ = shift(ann, number, 86_400) }
+    expect_only_on(ann, "Sun Mon", "1/1 [Sun] with 2/1 [Sun] (0)")
+  })
+}
+
+test "one second on the platform together puts a conflict in the next day's report" {
+  with_draft(ann => {
+    _ = put_on(ann, 1, "Sat", ["YRK 4 22:00:00 06:00:00"])
+    _ = put_on(ann, 2, "Sat", ["YRK 4 23:00:00 23:59:59"])
+    expect_only_on(ann, "Sat", "1/1 [Sat] with 2/1 [Sat] (0)")
+    _ = put_on(ann, 2, "Sat", ["YRK 4 23:00:00 00:00:00"])
+    expect_only_on(ann, "Sat Sun", "1/1 [Sat] with 2/1 [Sat] (0)")
+  })
+}
+
+test "a night that only one of two trains stands through isn't in the next day's report" {
+  with_draft(ann => {
+    _ = put_on(ann, 1, "Mon Sat", ["YRK 4 22:00:00 06:00:00"])
+    _ = put_on(ann, 2, "Wed Sat", ["YRK 4 23:00:00 05:00:00"])
+    expect_only_on(ann, "Sat Sun", "1/1 [Sat] with 2/1 [Sat] (0)")
+  })
+}
+
 test "a day's report is named for it, and anything but one day is refused" {
   with_draft(ann => {
     expect report(ann, "YRK", query: "?day=Sat").body
