@@ -63,3 +63,23 @@ pub proof fn a_conflict_has_days(window: Window, a: StationCall, b: StationCall)
 
   week.distance_is_of_the_closest_seconds(a.runs(), b.runs())
 }
+
+// The harm to rule out: a day looks clear, though two calls hold one platform in a second of it.
+pub proof fn sharing_a_platform_is_in_that_days_report(
+  calls: [StationCall],
+  window: Window,
+  found: [Conflict],
+  a: StationCall,
+  b: StationCall,
+  day: Day,
+  second: week.Second,
+) {
+  require conflicts.is_report(calls, window, found)
+  require calls.has(a), calls.has(b), a.is_before(b), a.platform == b.platform
+  require week.holds(a.runs(), second), week.holds(b.runs(), second), second / 86_400 == day.number
+  claim any entry in on_day(of(found, window), day) {
+    shows_call(window, a, b, entry.first) and shows_call(window, b, a, entry.second)
+  }
+
+  week.distance_is_of_the_closest_seconds(a.runs(), b.runs())
+}

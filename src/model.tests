@@ -189,6 +189,17 @@ fn Visit.days_near(self, other: Visit, window: Int) -> List<Int> {
   days_of(@arrivals.filter(start => @gap(start, other) < window))
 }
 
+// Some run of each is on its platform in the same second of this day. This lays the runs out on
+// last week and this week, and cuts each pair down to the part of the day that both hold.
+fn Visit.shares_a_second(self, other: Visit, on: Int) -> Bool {
+  @arrivals.flat_map(start => [start - week, start]).any(start => {
+    other.arrivals.flat_map(its => [its - week, its]).any(other_start => {
+      max(on * day, max(start, other_start))
+        <= min(on * day + day - 1, min(start + @call.dwell, other_start + other.call.dwell))
+    })
+  })
+}
+
 fn Visit.json(self, days: [Int]) -> Text {
   "\{\"train\":{@train},\"position\":{@position},{@call.json_members()},\"days\":{days_json(days)}}"
 }
@@ -229,7 +240,10 @@ fn Version.near_pairs(self, station: Str, window: Int) -> List<(Visit, Visit)> {
 fn Version.conflicts(self, station: Str, window: Int, on: Int?) -> List<(Visit, Visit)> {
   @pairs(station)
     .filter(((a, b)) => a.call.platform == b.call.platform and a.distance(b) < window)
-    .filter(((a, b)) => (a.days_near(b, window) + b.days_near(a, window)).has(on else return true))
+    .filter(((a, b)) => {
+      d = on else return true
+      (a.days_near(b, window) + b.days_near(a, window)).has(d) or a.shares_a_second(b, d)
+    })
     .sorted_by(((a, b)) => [a.train, b.train, a.position, b.position])
 }
 
