@@ -14,6 +14,7 @@
 11. A report counts its own version's calls at its own station, and no others.
 12. Where every train runs daily, each day's counts are the week's.
 13. Of my saves of one train that got 200 from one server, the last to arrive is the one that's kept.
+14. If two calls hold one platform at the same second, that day's report has their conflict.
 
 ## Other rules
 - A call holds its platform from its arrival to its departure, both included. If the departure is the earlier time of day, the train stands over midnight.

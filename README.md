@@ -36,7 +36,7 @@ A shift moves every run round the week. So the days move when the first arrival 
 
 Two calls on one platform conflict if some run of one is closer than the window to some run of the other. The pair is in the report once, with the least distance over all their runs. Each of its calls has `days`: those on which that call arrives, for just the runs that conflict. In the spreadsheet they're the last two columns, `first_days` and `second_days`, written as `Mon Tue Fri`.
 
-Add `?day=Sat` to either form of the report for just the conflicts that have `Sat` in either call's `days`. The JSON then also has `day`, and the download's name ends in `-Sat.csv`.
+Add `?day=Sat` to either form of the report for just the conflicts that have `Sat` in either call's `days`, or whose two calls both hold the platform in the same second of a Saturday. Each is shown as in the week's report, so two trains that stand there together from Friday night are in Saturday's, with `days` of `Fri`. The JSON then also has `day`, and the download's name ends in `-Sat.csv`.
 
 ## What a report covers
 
@@ -45,7 +45,7 @@ The JSON report always has two counts, so that a station that's clear can be tol
 - `call_count` is how many calls the version has at the station, on all of its platforms, whether or not they conflict. A call counts once, however many days it runs.
 - `train_count` is how many different trains make those calls. A train that calls twice counts once.
 
-With `?day=Sat`, they count only the calls that arrive at this station on a Saturday, on any of their runs, and the trains that make them. That may not be the day on which the train set out. A train that stands there from Friday night isn't counted for Saturday, even if one of Saturday's conflicts names it.
+With `?day=Sat`, they count only the calls that arrive at this station on a Saturday, on any of their runs, and the trains that make them. That may not be the day on which the train set out. A train that stands there from Friday night isn't counted for Saturday, even if one of Saturday's conflicts names it. So a day may have a conflict beside counts of 0.
 
 They're counted afresh for each request, so they follow every edit, whatever its `discarded_reports`.
 
@@ -86,7 +86,7 @@ The proofs cover what the service works out from the trains and windows that it 
 - Each pair is there once, with its distance, in order of both train numbers and then of the calls' places in their trains. So all the conflicts between two trains are together.
 - A report is refused for its size only if it would have over 50,000 conflicts.
 - Each call in a conflict shows the days of just the runs that conflict, from Monday to Sunday, and has at least one.
-- Picking out a day keeps exactly the conflicts that show that day, unchanged and in order.
+- Picking out a day keeps exactly the conflicts that show that day, or whose runs are on the platform together in a second of it, unchanged and in order. So if two calls hold one platform in the same second, that day's report has their conflict.
 - `call_count` and `train_count` are exact, for the week or a day, and are 0 only if there's no call to count. If every call is daily, each day's counts are the week's.
 
 **Edits**

@@ -1,6 +1,6 @@
 // Conflicts as a report shows them, with the days on which they happen.
 import json { Json }
-import ./clock { Time }
+import ./clock { Stay, Time }
 import ./conflicts { Conflict }
 import ./timetable { Platform, StationCall, TrainNumber, Window }
 import ./week { Day }
@@ -35,11 +35,42 @@ pub fn of(found: [Conflict], window: Window) -> List<Entry> {
   })
 }
 
-// Keeps the conflicts that have this day in either call's days.
-pub fn on_day(all: [Entry], day: Day) -> List<Entry> {
-  claim result == all.filter(entry => (entry.first.days + entry.second.days).has(day))
+// Returns true if one of these runs arrived the day before, and is still there as `day` begins.
+fn Side.stands_into(self, day: Day) -> Bool {
+  claim if result { holds(self, day.number * 86_400) }
 
-  all.filter(entry => entry.first.days.has(day) or entry.second.days.has(day))
+  @departure.seconds < @arrival.seconds and @days.has(Day { number: (day.number + 6) % 7 })
+}
+
+fn Entry.is_on(self, day: Day) -> Bool {
+  claim result == belongs_to(day, self)
+
+  @first.days.has(day)
+    or @second.days.has(day)
+    or (@first.stands_into(day) and @second.stands_into(day))
+}
+
+// Keeps the conflicts that have this day in either call's days, or whose calls are both on the
+// platform in some second of it.
+pub fn on_day(all: [Entry], day: Day) -> List<Entry> {
+  claim result == all.filter(entry => belongs_to(day, entry))
+
+  all.filter(entry => entry.is_on(day))
+}
+
+// ## What a day's report should have
+
+spec fn holds(side: Side, second: Int) -> Bool {
+  stay = Stay { arrival: side.arrival, departure: side.departure }
+  any number in 0..7 {
+    side.days.has(Day { number }) and week.run_holds(stay, number, second)
+  }
+}
+
+spec fn belongs_to(day: Day, entry: Entry) -> Bool {
+  (entry.first.days + entry.second.days).has(day) or any second: week.Second {
+    second / 86_400 == day.number and holds(entry.first, second) and holds(entry.second, second)
+  }
 }
 
 // ## What an entry should be
@@ -82,4 +113,24 @@ pub proof fn sharing_a_platform_is_in_that_days_report(
   }
 
   week.distance_is_of_the_closest_seconds(a.runs(), b.runs())
+  spec i = found.find_where(conflict => conflict.first == a and conflict.second == b) else -1
+  prove 0 <= i
+  spec entry = of(found, window)[i]
+  a_shared_second_is_shown(window, a, b, entry.first, second)
+  a_shared_second_is_shown(window, b, a, entry.second, second)
+  prove belongs_to(day, entry)
+  prove on_day(of(found, window), day).has(entry)
+}
+
+// A run that's on the platform with the other call conflicts with it, so its day is shown.
+proof fn a_shared_second_is_shown(
+  window: Window,
+  call: StationCall,
+  other: StationCall,
+  side: Side,
+  second: week.Second,
+) {
+  require shows_call(window, call, other, side)
+  require week.holds(call.runs(), second), week.holds(other.runs(), second)
+  claim holds(side, second)
 }

@@ -161,7 +161,7 @@ pub fn days_within(limit: Int, a: Runs, b: Runs) -> List<Day> {
 // ## What a distance should be
 
 // The run that arrives on this day is on its platform in this second of the week.
-spec fn run_holds(stay: Stay, number: Int, second: Int) -> Bool {
+pub spec fn run_holds(stay: Stay, number: Int, second: Int) -> Bool {
   (first, last) = (stay.arrival.seconds, stay.departure.seconds)
   start = number * day + first
   end = number * day + if first <= last { last } else { last + day }
