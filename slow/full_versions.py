@@ -1,19 +1,19 @@
 """Times edits in versions of a million calls. slow/full_versions.sh runs it."""
 import time
+from concurrent.futures import ThreadPoolExecutor
 
 from harness import STATIONS, call, id_of, new_version, running, send, sql, version_of_long_trains
 
 
-def seconds_to_work_in(version, spare_train):
-    """Times a shift of train 1 and back, the removal and saving of another, and a report."""
-    spare = f"{version}/trains/{spare_train}"
-    calls = [call(station, "1", spare_train * 17) for station in STATIONS]
+def seconds_to_work_in(version):
+    """Times a shift of train 1 and back, the removal and saving of train 2, and a report."""
+    calls = [call(station, "1", 2 * 17) for station in STATIONS]
     seconds = []
     for request in [
         ("POST", f"{version}/trains/1/shift", {"seconds": 60}),
         ("POST", f"{version}/trains/1/shift", {"seconds": -60}),
-        ("DELETE", spare),
-        ("PUT", spare, {"calls": calls}),
+        ("DELETE", f"{version}/trains/2"),
+        ("PUT", f"{version}/trains/2", {"calls": calls}),
         ("GET", f"{version}/stations/S7/conflicts"),
     ]:
         started = time.monotonic()
@@ -23,18 +23,31 @@ def seconds_to_work_in(version, spare_train):
 
 
 def a_copy_is_as_quick_as(source):
-    usual = seconds_to_work_in(source, 2)
+    usual = seconds_to_work_in(source)
     copy = new_version(copy_of=id_of(source))
-    taken = seconds_to_work_in(copy, 2)
+    taken = seconds_to_work_in(copy)
     assert all(now < 2 * was + 0.2 for now, was in zip(taken, usual)), (taken, usual)
     return copy
+
+
+def shifts_at_once_are_all_saved(versions):
+    def shift(version):
+        send("POST", f"{version}/trains/1/shift", {"seconds": 60})
+
+    with ThreadPoolExecutor(len(versions)) as pool:
+        for _ in range(3):
+            list(pool.map(shift, versions))
+
+    for version in versions:
+        calls = [call(station, "1", 17 + 180) for station in STATIONS]
+        assert send("GET", f"{version}/trains/1")["calls"] == calls
 
 
 with running(servers=1):
     full = version_of_long_trains(4999)
     sql("analyze train, train_call")
-    for _ in range(6):
-        a_copy_is_as_quick_as(full)
+    copies = [a_copy_is_as_quick_as(full) for _ in range(6)]
+    shifts_at_once_are_all_saved([full, *copies])
 
     half = version_of_long_trains(2500)
     sql("analyze train, train_call")  # Autovacuum would, once they had stood for some minutes.
