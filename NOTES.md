@@ -34,4 +34,4 @@
 - Publishing can't be undone, and several versions may be published. A published version's trains can't be corrected by hand in the database either. Versions and stations are never deleted.
 - Storage has no limit. Each copy of a million calls takes about 130 MB.
 - From the moment that a copy is made, its edits and reports take about as long as its source's, however many versions there are, and with no upkeep by hand.
-- A version's edits take turns, and wait while it's being copied. On one server they take effect in the order that they arrived, whichever others time out. An edit has arrived once the server has read all of it, so a slow upload can be overtaken. Each server makes up to four copies at once. A write that has waited 30 seconds gets 503 and isn't saved, but a copy that has begun has 5 minutes.
+- A version's edits take turns, and wait while it's being copied. On one server they take effect in the order that they arrived, whichever others time out. An edit has arrived once the server has read all of it, so a slow upload can be overtaken. Each server makes up to four copies at once. A write that has waited 30 seconds gets 503 and isn't saved, but a copy that has begun has 5 minutes. However many large edits are made at once, that's the only limit on their time.

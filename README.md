@@ -122,5 +122,6 @@ The proofs cover what the service works out from the trains and windows that it 
 - That writes which wait for a lock don't use up the database's connections, so other planners carry on, and that a later edit doesn't overtake them.
 - That a version's saves on one server land in the order that they arrived, over generated waits for the version and for signing in, with some saves timing out.
 - That edits and reports read as little in a new copy as in its source, whatever Postgres's statistics say. slow/full_versions.sh times them at full size, and is run by hand.
+- That large edits which are made at once are all saved. slow/full_versions.sh does that at full size too.
 - Signing in, including that only the present `ADMIN_TOKEN` signs in as account 1, and that a token which an older build gave it has ended.
 - Which routes are for staff alone, and the other limits above. Copying a million calls is tested by slow/largest_copy.sh, which is run by hand.

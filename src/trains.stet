@@ -15,9 +15,15 @@ import ./week { Day, Days, every_day }
 pub fn add_routes(edit router: http.Router<Text>) {
   router.query("GET /versions/:id/trains", list_trains)
   router.query("GET /versions/:id/trains/:number", show_train)
-  router.change("PUT /versions/:id/trains/:number", put_train)
-  router.change("DELETE /versions/:id/trains/:number", remove_train)
-  router.change("POST /versions/:id/trains/:number/shift", shift_train)
+
+  // An edit reads every call at its stations, which can take seconds of CPU time, though it lets
+  // other requests run after each station. This is more than it can use in its 30 s, so it's only
+  // ever that limit which ends it, with 503.
+  router.with(http.Options { cpu: 60s }, edits => {
+    edits.change("PUT /versions/:id/trains/:number", put_train)
+    edits.change("DELETE /versions/:id/trains/:number", remove_train)
+    edits.change("POST /versions/:id/trains/:number/shift", shift_train)
+  })
 }
 
 data Listed is Json, Row { number: TrainNumber }
