@@ -91,8 +91,8 @@ fn main() {
           host,
           port,
           http_config,
-          request => write_queues.sign_in_by_turn(
-            request.without_body(),
+          request => write_queues.join_and_sign_in(
+            request,
             () => access.sign_in(request, admin_token),
           ),
           http.json_errors,

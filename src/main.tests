@@ -1344,6 +1344,32 @@ test "a save whose token is slow to be looked up doesn't replace a later one" {
   })
 }
 
+test "a write that's refused, or whose body is slow to come, doesn't hold up a version's edits" {
+  kind = each("stranger", "no route", "too large", "hung up", "slow body", "stranger's slow body")
+  with_draft(ann => {
+    (path, body) = ("/versions/1/trains/1", train_json(southbound))
+    _ = tasks.all(
+      () => hold("lock table account", 1s),
+      () => {
+        wait(100ms)
+        expect match kind {
+          "stranger" => with_token("eve", "a token that nobody has").put(path, body).status() == 401
+          "no route" => ann.put("/versions/1/buses/1", body).status() == 404
+          "too large" => ann.put(path, body + " ".repeat(65_536)).status() == 413
+          "hung up" => ann.with_timeout(100ms).put(path, body).end is not :status(_)
+          "slow body" => ann.with_slow_body(10s).put(path, body).status() == 200
+          else => anonymous().with_slow_body(10s).put(path, body).status() == 401
+        }
+      },
+      () => {
+        wait(500ms)
+        asked = Clock.now()
+        expect put_train(admin(), 2, northbound).status() == 200 and Clock.now() - asked < 1s
+      },
+    )
+  })
+}
+
 // With this, the table `landed` lists the platform of each call that's saved, in order.
 const record_saves: [Sql] = [
   "create table landed (id serial, platform text)",

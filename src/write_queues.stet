@@ -3,7 +3,7 @@
 //
 // Each server has its own queues, so it's still the database's locks that keep the rules.
 import error
-import tasks { Notify }
+import tasks { Notify, UnitId }
 import server/auth
 import server/http { Order }
 import ./versions
@@ -11,12 +11,16 @@ import ./versions
 // Writes that may wait for the same lock are in the same queue.
 data Queue { name: Text, at_once: Size = 1 }
 
-// Returns the version that a path such as /versions/7/publish is about.
-fn version_in(path: Str) -> Int? { (try path.strip_prefix("/versions/")).cut('/').0.to_int() }
+// Returns the queue of the version that a request such as `POST /versions/7/publish` writes to.
+fn version_queue(request: http.Request) -> Queue? {
+  if request.method is "GET" | "HEAD" { return none }
+  (id, _) = (try request.path.strip_prefix("/versions/")).cut('/')
+  Queue { name: "version {try id.to_int()}" }
+}
 
-fn queue_for(pattern: Str, path: Str, body: [u8]) -> Queue {
-  if version_in(path) is some(id) {
-    Queue { name: "version {id}" }
+fn queue_for(request: http.Request, pattern: Str, body: [u8]) -> Queue {
+  if version_queue(request) is some(queue) {
+    queue
   } else if pattern == "/versions" and versions.asks_for_copy(body) {
     // Each may also keep one edit waiting, which leaves 6 of the 14 connections for transactions.
     Queue { name: "copies", at_once: 4 }
@@ -25,65 +29,82 @@ fn queue_for(pattern: Str, path: Str, body: [u8]) -> Queue {
   }
 }
 
-// The queues that are in use, by name. Each has a key for each of its requests, in order of
-// arrival, and those at the front have their turn. A semaphore or server/slots would let a later
-// save go first under load, and the earlier one would then replace it.
-pub type OpenQueues { by_name: Map<Text, List<Notify>> }
-pub locked port Queues = OpenQueues { join, has_turn, leave }
+// The requests in each queue, in order of arrival. Those at the front have their turn. A semaphore
+// or server/slots would let a later save go first under load, and the earlier one would replace it.
+pub type OpenQueues { requests: Map<Queue, List<UnitId>> }
+pub locked port Queues = OpenQueues { join, waits_behind, leave }
 
-pub fn OpenQueues.new() -> OpenQueues { OpenQueues { by_name: Map() } }
+pub fn OpenQueues.new() -> OpenQueues { OpenQueues { requests: Map() } }
 
-// A request's place in a queue, which it gives up however it ends.
-unique type Place { queue: Queue, key: Notify } cleanup Queues.leave(queue, key)
-
-fn OpenQueues.join(edit self, queue: Queue, key: Notify) {
-  @by_name.get_or_insert(queue.name, []).push(key)
+// A request that has joined already keeps its place.
+fn OpenQueues.join(edit self, queue: Queue, request: UnitId) {
+  _ = @requests.get_or_insert(queue, []).push_unique(request)
 }
 
-fn OpenQueues.has_turn(self, queue: Queue, key: Notify) -> Bool {
-  @by_name.get(queue.name) is some(keys) and keys.first_items(queue.at_once).has(key)
+// Returns the request that's just ahead of this one, or none if it has its turn. The server may end
+// a request that has signed in without answering it, so those are dropped here.
+fn OpenQueues.waits_behind(edit self, queue: Queue, request: UnitId) -> UnitId? uses tasks {
+  edit waiting = @requests.get(queue) else return none
+  waiting.retain(other => not other.has_ended())
+  at = try waiting.find(request)
+  if at == 0 or at < queue.at_once { none } else { waiting[at - 1] }
 }
 
-fn OpenQueues.leave(edit self, queue: Queue, key: Notify) uses tasks {
-  edit keys = @by_name.get(queue.name) else return
-  keys.retain(other => other != key)
-  for next in keys.first_items(queue.at_once) { next.wake_all() }
-  if keys.is_empty() { _ = @by_name.swap_remove(queue.name) }
+fn OpenQueues.leave(edit self, request: UnitId) uses tasks {
+  for queue, edit waiting in @requests {
+    if not waiting.has(request) { continue }
+    waiting.retain(other => other != request and not other.has_ended())
+    for next in waiting.first_items(queue.at_once) { turn_of(next).wake_all() }
+  }
+
+  @requests.retain((_, waiting) => not waiting.is_empty())
 }
 
-// Returns none if the request runs out of time first. That's its usual time limit, even if its
+fn turn_of(request: UnitId) -> Notify { request.end_notify().derive(1) }
+
+// Returns false if the request runs out of time first. That's its usual time limit, even if its
 // route has a longer one.
-fn wait_for_turn(take queue: Queue) -> Place? {
-  place = Place { queue, key: Notify.new() }
-  Queues.join(place.queue, place.key)
-  if place.key.wait_until(() => Queues.has_turn(place.queue, place.key)) { place } else { none }
+fn wait_for_turn(queue: Queue, request: UnitId) -> Bool {
+  Queues.join(queue, request)
+  while Queues.waits_behind(queue, request) is some(ahead) {
+    tasks.cancel_on_end(ahead, () => if not ahead.has_ended() { _ = turn_of(request).wait() })
+    if tasks.is_canceled() { return false }
+  }
+
+  true
 }
 
-// A version's writes also take turns to sign in, or one whose token was slow to be looked up would
-// join the version's queue behind a later one.
-pub fn sign_in_by_turn(
-  request: http.Request,
+// A write to a version joins its queue as soon as all of it has arrived, so that it isn't overtaken
+// while its token is looked up. After :down, the server reads the body and calls this again.
+pub fn join_and_sign_in(
+  request: http.SignInRequest,
   sign_in: fn() -> auth.SignIn<Text>,
 ) -> auth.SignIn<Text> {
-  if request.method is "GET" | "HEAD" { return sign_in() }
-  id = version_in(request.path) else return sign_in()
-  _place = wait_for_turn(Queue { name: "signing in to version {id}" }) else return :down
+  if version_queue(request.without_body()) is some(queue) {
+    if request.with_body() is none { return :down }
+    Queues.join(queue, tasks.current_unit())
+  }
+
   sign_in()
 }
+
+// Any place that a request has in a queue, which it gives up however it ends.
+unique type Place { request: UnitId } cleanup Queues.leave(request)
 
 // The usual order of a request, with that wait before every route that writes.
 pub data InTurn { max_body: Size }
 
 pub InTurn is Order<Text> {
   fn answer(self, edit arrived: http.Arrived<Text>, steps: http.OrderSteps<Text>) -> http.Response {
+    place = Place { request: tasks.current_unit() }
     arrived.require_path()
     route = arrived.require_route()
     if not route.writes or arrived.caller() is none { return arrived.run(steps, route) }
 
     // The body comes first, so that a slow client doesn't keep the turn.
     arrived.read_body(steps, @max_body)
-    queue = queue_for(arrived.pattern(route), arrived.request().path, arrived.body())
-    _place = wait_for_turn(queue) else fail error.unavailable(code: "busy")
+    queue = queue_for(arrived.request(), arrived.pattern(route), arrived.body())
+    if not wait_for_turn(queue, place.request) { fail error.unavailable(code: "busy") }
     arrived.run(steps, route)
   }
 }
