@@ -1522,6 +1522,22 @@ test "a write that's too large, or has no route, is refused as usual" {
   })
 }
 
+// Sends a body in one chunk, so that the headers don't give its size.
+fn put_in_a_chunk(path: Str, body: Str) -> Reply {
+  head = "PUT {path} HTTP/1.1\r\nhost: localhost\r\nauthorization: Bearer {admin_token}\r\n"
+    + "content-type: application/json\r\ntransfer-encoding: chunked\r\n\r\n"
+  replies = scenarios.write("chunks", "{head}{body.size.hex(1)}\r\n{body}\r\n0\r\n\r\n", 1s)
+  replies[0]
+}
+
+test "a save that doesn't state its size is taken, unless it's too large" {
+  with_draft(_ => {
+    (path, body) = ("/versions/1/trains/1", train_json(southbound))
+    expect put_in_a_chunk(path, body).status() == 200
+    expect put_in_a_chunk(path, body + " ".repeat(65_536)).status() == 413
+  })
+}
+
 // ## Access
 
 fn set_up_planner(name: Str) -> Customer {

@@ -18,10 +18,9 @@ fn version_queue(request: http.Request) -> Queue? {
   Queue { name: "version {try id.to_int()}" }
 }
 
-fn queue_for(request: http.Request, pattern: Str, body: [u8]) -> Queue {
-  if version_queue(request) is some(queue) {
-    queue
-  } else if pattern == "/versions" and versions.asks_for_copy(body) {
+// For a write that isn't to one version.
+fn other_queue(pattern: Str, body: [u8]) -> Queue {
+  if pattern == "/versions" and versions.asks_for_copy(body) {
     // Each may also keep one edit waiting, which leaves 6 of the 14 connections for transactions.
     Queue { name: "copies", at_once: 4 }
   } else {
@@ -103,7 +102,8 @@ pub InTurn is Order<Text> {
 
     // The body comes first, so that a slow client doesn't keep the turn.
     arrived.read_body(steps, @max_body)
-    queue = queue_for(arrived.request(), arrived.pattern(route), arrived.body())
+    queue =
+      version_queue(arrived.request()) else other_queue(arrived.pattern(route), arrived.body())
     if not wait_for_turn(queue, place.request) { fail error.unavailable(code: "busy") }
     arrived.run(steps, route)
   }
