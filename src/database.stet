@@ -164,5 +164,11 @@ pub Migrations is db.Schema {
       "drop_train_call_by_station",
       "drop index concurrently if exists train_call_by_station",
     ),
+
+    // `pg_restore --clean` of an older backup drops the index by this name.
+    db.step(
+      "rename_train_call_at_station",
+      "alter index train_call_at_station rename to train_call_by_station",
+    ),
   ]
 }
