@@ -22,7 +22,7 @@ That starts a development database too. To use your own, set `DATABASE_URL` and 
 
 Train 205 now arrives at 00:01, so the sheet has one conflict, of 180 seconds.
 
-Back up and restore the database with Postgres's own tools. Servers can keep running through a restore, and their reports are right as soon as it has finished. Their edits of large versions are slow on a backup that an older build made, until one of them is restarted and has migrated it.
+Back up and restore the database with Postgres's own tools. Servers can keep running through a restore, and their reports are right as soon as it has finished. If an older build made the backup, restart one of them afterward so that it's migrated, since large versions are slow until then.
 
 ## Days of running
 

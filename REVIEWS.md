@@ -1,5 +1,7 @@
 # Reviews
 
+Both reviews' bugs have since been fixed. So have the first's point 1, and the second's points 1 and 2.
+
 ## 2027-01-07, of commit 8528da1
 
 One bug. No report was wrong or stale, and no data was lost.

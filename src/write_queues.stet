@@ -9,7 +9,7 @@ import server/http { Order }
 import ./versions
 
 // Writes that may wait for the same lock are in the same queue.
-data Queue { name: Text, at_once: Size = 1 }
+data Queue { name: Text, at_once: Size = 1 } where at_once >= 1
 
 // Returns the queue of the version that a request such as `POST /versions/7/publish` writes to.
 fn version_queue(request: http.Request) -> Queue? {
@@ -46,7 +46,7 @@ fn OpenQueues.waits_behind(edit self, queue: Queue, request: UnitId) -> UnitId? 
   edit waiting = @requests.get(queue) else return none
   waiting.retain(other => not other.has_ended())
   at = try waiting.find(request)
-  if at == 0 or at < queue.at_once { none } else { waiting[at - 1] }
+  if at < queue.at_once { none } else { waiting[at - 1] }
 }
 
 fn OpenQueues.leave(edit self, request: UnitId) uses tasks {
