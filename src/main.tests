@@ -371,17 +371,34 @@ fn report(client: TestClient, code: Str, version: Int = 1, query: Str = "") -> R
   client.get("/versions/{version}/stations/{code}/conflicts{query}")
 }
 
-// Each conflict's two trains, and their distance.
-fn pairs(client: TestClient, code: Str, version: Int = 1) -> List<(Int, Int, Int)> {
-  reply = report(client, code, version)
-  List.filled_by(
-    reply.int_at("conflicts.size"),
-    i => (
-      reply.int_at("conflicts.{i}.first.train"),
-      reply.int_at("conflicts.{i}.second.train"),
-      reply.int_at("conflicts.{i}.distance_seconds"),
-    ),
-  )
+fn download(client: TestClient, code: Str, version: Int = 1, query: Str = "") -> Reply {
+  client.get("/versions/{version}/stations/{code}/conflicts.csv{query}")
+}
+
+fn call_text(train: Str, position: Str, days: Str) -> Text {
+  if days == all_week { "{train}/{position}" } else { "{train}/{position} [{days}]" }
+}
+
+// Returns a report's conflicts, and checks that its spreadsheet has the same. Each is written as in
+// "1/2 [Sat] with 5/1 [Sat Sun] (60)", which gives each call's train, position and days, and then
+// their distance. Days are left out where they're all seven.
+fn conflicts_at(client: TestClient, code: Str, version: Int = 1, query: Str = "") -> List<Text> {
+  reply = report(client, code, version, query)
+  in_json = List.filled_by(reply.int_at("conflicts.size"), i => {
+    calls = ["conflicts.{i}.first", "conflicts.{i}.second"].map(call => {
+      days = json.decode<List<Text>>(reply.json_at("{call}.days")).join(" ")
+      call_text("{reply.int_at("{call}.train")}", "{reply.int_at("{call}.position")}", days)
+    })
+
+    "{calls.join(" with ")} ({reply.int_at("conflicts.{i}.distance_seconds")})"
+  })
+
+  rows = csv.rows(download(client, code, version, query).body, ',')
+  expect in_json == rows[1..].map(row => {
+    "{call_text(row[2], row[3], row[12])} with {call_text(row[6], row[7], row[13])} ({row[10]})"
+  })
+
+  in_json
 }
 
 test "a report shows both calls of a conflict across midnight" {
@@ -405,14 +422,12 @@ test "a report has its own station's and version's pairs, in order of train numb
     _ = put_train(ann, 1, ["YRK 5 10:00:00 10:01:00", "KGX 4 10:00:00 10:01:00"])
     _ = put_train(ann, 2, ["YRK 4 10:00:00 10:01:00"], june)
 
-    expect pairs(ann, "YRK") == [(9, 10, 0), (9, 100, 0), (10, 100, 0)]
-    expect pairs(ann, "KGX") == [] and pairs(ann, "PBO") == [] and pairs(ann, "YRK", june) == []
+    expect conflicts_at(ann, "YRK")
+      == ["9/1 with 10/1 (0)", "9/1 with 100/1 (0)", "10/1 with 100/1 (0)"]
+    expect conflicts_at(ann, "KGX") == [] and conflicts_at(ann, "PBO") == []
+    expect conflicts_at(ann, "YRK", june) == []
     expect report(ann, "EDB").status() == 404 and report(ann, "YRK", 99).status() == 404
   })
-}
-
-fn download(client: TestClient, code: Str, version: Int = 1, query: Str = "") -> Reply {
-  client.get("/versions/{version}/stations/{code}/conflicts.csv{query}")
 }
 
 test "a report downloads as a spreadsheet, with a row for each conflict" {
@@ -437,33 +452,16 @@ test "a report downloads as a spreadsheet, with a row for each conflict" {
   })
 }
 
-// Takes conflicts such as "1/2 with 5/1 (60)": each call's train and position, and their distance.
-fn expect_at_york(client: TestClient, wanted: [Text]) {
-  reply = report(client, "YRK")
-  in_json = List.filled_by(reply.int_at("conflicts.size"), i => {
-    calls = ["conflicts.{i}.first", "conflicts.{i}.second"].map(call => {
-      "{reply.int_at("{call}.train")}/{reply.int_at("{call}.position")}"
-    })
-
-    "{calls.join(" with ")} ({reply.int_at("conflicts.{i}.distance_seconds")})"
-  })
-
-  expect in_json == wanted
-
-  rows = csv.rows(download(client, "YRK").body, ',')
-  expect rows[1..].map(row => "{row[2]}/{row[3]} with {row[6]}/{row[7]} ({row[10]})") == wanted
-}
-
 test "a train that calls twice has its conflicts in order of the other train, published or not" {
   with_draft(ann => {
     _ = put_train(ann, 1, ["YRK 4 08:00:00 08:02:00", "YRK 4 10:00:00 10:02:00"])
     _ = put_train(ann, 9, ["YRK 4 08:04:00 08:05:00"])
     _ = put_train(ann, 5, ["YRK 4 10:03:00 10:04:00"])
-    expect_at_york(ann, ["1/2 with 5/1 (60)", "1/1 with 9/1 (120)"])
+    expect conflicts_at(ann, "YRK") == ["1/2 with 5/1 (60)", "1/1 with 9/1 (120)"]
 
     expect shift(ann, 5, 60).status() == 200
     expect ann.post("/versions/1/publish", "").status() == 200
-    expect_at_york(ann, ["1/2 with 5/1 (120)", "1/1 with 9/1 (120)"])
+    expect conflicts_at(ann, "YRK") == ["1/2 with 5/1 (120)", "1/1 with 9/1 (120)"]
   })
 }
 
@@ -472,7 +470,8 @@ test "two trains' conflicts are together, in order of position and not of time" 
     _ = put_train(ann, 2, ["YRK 4 23:57:00 23:58:00", "YRK 4 06:00:00 06:01:00"])
     _ = put_train(ann, 10, ["YRK 4 06:02:00 06:03:00", "YRK 4 00:01:00 00:02:00"])
     _ = put_train(ann, 9, ["YRK 4 05:56:00 05:57:00"])
-    expect_at_york(ann, ["2/2 with 9/1 (180)", "2/1 with 10/2 (180)", "2/2 with 10/1 (60)"])
+    expect conflicts_at(ann, "YRK")
+      == ["2/2 with 9/1 (180)", "2/1 with 10/2 (180)", "2/2 with 10/1 (60)"]
   })
 }
 
@@ -485,7 +484,7 @@ test "a train's conflicts with itself come before those with a higher train" {
     ]
     _ = put_train(ann, 7, shuttle)
     _ = put_train(ann, 8, ["YRK 4 09:00:00 09:02:00"])
-    expect_at_york(ann, ["7/2 with 7/3 (120)", "7/1 with 8/1 (0)"])
+    expect conflicts_at(ann, "YRK") == ["7/2 with 7/3 (120)", "7/1 with 8/1 (0)"]
   })
 }
 
@@ -498,10 +497,11 @@ test "a copy of a published version is a draft with its own trains and reports" 
     draft = ann.post("/versions", `{"name":"June","copy_of":1}`)
     expect draft.int_at("id") == 2 and draft.text_at("status") == "draft"
     expect ann.get("/versions/2/trains/1").body == train_json(northbound)
-    expect pairs(ann, "YRK", version: 2) == [(1, 2, 0)]
+    expect conflicts_at(ann, "YRK", version: 2) == ["1/3 with 2/3 (0)"]
 
     expect put_train(ann, 2, southbound, version: 2).status() == 200
-    expect pairs(ann, "YRK", version: 2) == [] and pairs(ann, "YRK") == [(1, 2, 0)]
+    expect conflicts_at(ann, "YRK", version: 2) == []
+    expect conflicts_at(ann, "YRK") == ["1/3 with 2/3 (0)"]
 
     // 3 is the id that the copy itself would get.
     expect ann.post("/versions", `{"name":"July","copy_of":3}`).status() == 404
@@ -511,59 +511,39 @@ test "a copy of a published version is a draft with its own trains and reports" 
 
 // ## Reports and days
 
-// Takes conflicts such as "1/2 [Sat] with 2/1 [Sat Sun] (60)", and checks both forms of the report.
-fn expect_days_at_york(client: TestClient, wanted: [Text], version: Int = 1, query: Str = "") {
-  reply = report(client, "YRK", version, query)
-  in_json = List.filled_by(reply.int_at("conflicts.size"), i => {
-    calls = ["conflicts.{i}.first", "conflicts.{i}.second"].map(call => {
-      days = json.decode<List<Text>>(reply.json_at("{call}.days")).join(" ")
-      "{reply.int_at("{call}.train")}/{reply.int_at("{call}.position")} [{days}]"
-    })
-
-    "{calls.join(" with ")} ({reply.int_at("conflicts.{i}.distance_seconds")})"
-  })
-
-  expect in_json == wanted
-
-  rows = csv.rows(download(client, "YRK", version, query).body, ',')
-  expect wanted == rows[1..].map(row => {
-    "{row[2]}/{row[3]} [{row[12]}] with {row[6]}/{row[7]} [{row[13]}] ({row[10]})"
-  })
-}
-
 const weekdays: Str = "Mon Tue Wed Thu Fri"
 
 test "a weekday train conflicts with another only on the days that they share" {
   with_draft(ann => {
     _ = put_on(ann, 1, weekdays, ["YRK 4 08:00:00 08:02:00"])
-    expect_days_at_york(ann, [])
+    expect conflicts_at(ann, "YRK") == []
     calls: [Str] = ["YRK 4 08:03:00 08:04:00"]
     expect discarded(put_on(ann, 2, "Sun", calls)) == ["YRK"]
-    expect_days_at_york(ann, [])
+    expect conflicts_at(ann, "YRK") == []
 
     edited = put_on(ann, 2, "Sun Fri", calls)
     expect edited.json_at("days") == `["Fri","Sun"]` and discarded(edited) == ["YRK"]
-    expect_days_at_york(ann, ["1/1 [Fri] with 2/1 [Fri] (60)"])
+    expect conflicts_at(ann, "YRK") == ["1/1 [Fri] with 2/1 [Fri] (60)"]
 
     expect put_train(ann, 2, calls).json_at("days") == days_json(all_week)
-    expect_days_at_york(ann, ["1/1 [{weekdays}] with 2/1 [{weekdays}] (60)"])
+    expect conflicts_at(ann, "YRK") == ["1/1 [{weekdays}] with 2/1 [{weekdays}] (60)"]
   })
 }
 
 test "Sunday night conflicts with Monday morning, in the report for either day" {
   with_draft(ann => {
     _ = put_on(ann, 1, "Sun", ["YRK 4 23:55:00 23:58:00"])
-    expect_days_at_york(ann, [])
+    expect conflicts_at(ann, "YRK") == []
     for (number, days) in [(2, "Mon"), (3, "Sun")] {
       _ = put_on(ann, number, days, ["YRK 4 00:01:00 00:03:00"])
-      expect_days_at_york(ann, ["1/1 [Sun] with 2/1 [Mon] (180)"])
+      expect conflicts_at(ann, "YRK") == ["1/1 [Sun] with 2/1 [Mon] (180)"]
     }
 
     for query in ["?day=Sun", "?day=Mon"] {
-      expect_days_at_york(ann, ["1/1 [Sun] with 2/1 [Mon] (180)"], query: query)
+      expect conflicts_at(ann, "YRK", query: query) == ["1/1 [Sun] with 2/1 [Mon] (180)"]
     }
 
-    expect_days_at_york(ann, [], query: "?day=Tue")
+    expect conflicts_at(ann, "YRK", query: "?day=Tue") == []
   })
 }
 
@@ -579,20 +559,20 @@ test "a day's report has its conflicts unchanged and in order, and follows a cha
       "1/1 [Sat] with 4/1 [Sat] (0)",
       "3/1 [Sat] with 4/1 [Sat] (0)",
     ]
-    expect_days_at_york(ann, on_saturday, query: "?day=Sat")
-    expect pairs(ann, "YRK").size == 5
+    expect conflicts_at(ann, "YRK", query: "?day=Sat") == on_saturday
+    expect conflicts_at(ann, "YRK").size == 5
 
     _ = put_on(ann, 4, "Sun", calls)
-    expect_days_at_york(ann, on_saturday[..1], query: "?day=Sat")
+    expect conflicts_at(ann, "YRK", query: "?day=Sat") == on_saturday[..1]
   })
 }
 
 // Checks that the report for each of `days` has just this conflict, and that other days have none.
 fn expect_only_on(client: TestClient, days: Str, conflict: Text) {
-  expect_days_at_york(client, [copy conflict])
+  expect conflicts_at(client, "YRK") == [copy conflict]
   for day in all_week.words() {
     wanted: List<Text> = if days.contains(day) { [copy conflict] } else { [] }
-    expect_days_at_york(client, wanted, query: "?day={day}")
+    expect conflicts_at(client, "YRK", query: "?day={day}") == wanted
   }
 }
 
@@ -648,13 +628,13 @@ test "a time at another station can move a call to another day" {
   with_draft(ann => {
     _ = put_station(ann, "DON", 240)
     _ = put_on(ann, 1, "Fri", ["DON 4 23:40:00 23:42:00", "YRK 4 00:10:00 00:12:00"])
-    expect_days_at_york(ann, [])
+    expect conflicts_at(ann, "YRK") == []
     _ = put_on(ann, 2, "Sat", ["YRK 4 00:13:00 00:14:00"])
-    expect_days_at_york(ann, ["1/2 [Sat] with 2/1 [Sat] (60)"])
+    expect conflicts_at(ann, "YRK") == ["1/2 [Sat] with 2/1 [Sat] (60)"]
 
     edited = put_on(ann, 1, "Fri", ["DON 4 00:01:00 00:02:00", "YRK 4 00:10:00 00:12:00"])
     expect discarded(edited) == ["YRK"]
-    expect_days_at_york(ann, [])
+    expect conflicts_at(ann, "YRK") == []
   })
 }
 
@@ -664,14 +644,14 @@ test "a report follows a train that's shifted round the week" {
     early: [Str] = ["YRK 4 00:10:00 00:12:00"]
     _ = put_on(ann, 1, "Fri Sun", late)
     _ = put_on(ann, 2, "Mon", ["YRK 4 00:13:00 00:14:00"])
-    expect_days_at_york(ann, [])
+    expect conflicts_at(ann, "YRK") == []
 
     expect_train_1(ann, shift(ann, 1, 1_200), "Mon Sat", early)
-    expect_days_at_york(ann, ["1/1 [Mon] with 2/1 [Mon] (60)"])
+    expect conflicts_at(ann, "YRK") == ["1/1 [Mon] with 2/1 [Mon] (60)"]
     expect_train_1(ann, shift(ann, 1, 86_400), "Tue Sun", early)
-    expect_days_at_york(ann, [])
+    expect conflicts_at(ann, "YRK") == []
     expect_train_1(ann, shift(ann, 1, -87_600), "Fri Sun", late)
-    expect_days_at_york(ann, [])
+    expect conflicts_at(ann, "YRK") == []
   })
 }
 
@@ -683,14 +663,14 @@ test "a train that stands overnight holds the next morning, in a copy too, which
     _ = put_on(ann, 3, "Sat", ["YRK 4 05:00:00 05:01:00"])
     expect copy_version(ann, 1).int_at("id") == 2
     for version in [1, 2] {
-      expect_days_at_york(ann, ["1/1 [Sat] with 2/1 [Sun] (0)"], version)
+      expect conflicts_at(ann, "YRK", version) == ["1/1 [Sat] with 2/1 [Sun] (0)"]
     }
 
     _ = ann.post("/versions/2/publish", "")
     expect put_on(ann, 1, "Fri", overnight, version: 2).status() == 409
     expect ann.get("/versions/2/trains/1").body == train_json(overnight, "Sat")
     expect all_trains(ann, 2) == all_trains(ann, 1)
-    expect_days_at_york(ann, ["1/1 [Sat] with 2/1 [Sun] (0)"], version: 2)
+    expect conflicts_at(ann, "YRK", version: 2) == ["1/1 [Sat] with 2/1 [Sun] (0)"]
   })
 }
 
@@ -699,9 +679,9 @@ test "a pair's distance is the least over its runs, and its days are of every ru
     _ = put_station(ann, "YRK", 86_400)
     _ = put_on(ann, 1, "Mon", ["YRK 4 08:00:00 08:01:00"])
     _ = put_on(ann, 2, "Tue", ["YRK 4 07:00:00 07:01:00"])
-    expect_days_at_york(ann, ["1/1 [Mon] with 2/1 [Tue] (82740)"])
+    expect conflicts_at(ann, "YRK") == ["1/1 [Mon] with 2/1 [Tue] (82740)"]
     _ = put_on(ann, 2, "Mon Tue", ["YRK 4 07:00:00 07:01:00"])
-    expect_days_at_york(ann, ["1/1 [Mon] with 2/1 [Mon Tue] (3540)"])
+    expect conflicts_at(ann, "YRK") == ["1/1 [Mon] with 2/1 [Mon Tue] (3540)"]
   })
 }
 
@@ -714,9 +694,9 @@ test "two calls of one train conflict on different runs, but a call never does w
     ]
     _ = put_on(ann, 1, "Mon Wed", round_trip)
     _ = put_train(ann, 2, ["YRK 5 12:00:00 11:59:59"])
-    expect_days_at_york(ann, [])
+    expect conflicts_at(ann, "YRK") == []
     _ = put_on(ann, 1, "Mon Sun", round_trip)
-    expect_days_at_york(ann, ["1/1 [Mon] with 1/3 [Mon] (60)"])
+    expect conflicts_at(ann, "YRK") == ["1/1 [Mon] with 1/3 [Mon] (60)"]
   })
 }
 
@@ -741,11 +721,11 @@ test "trains that an older build published run daily, and can be given days in a
     late: [Str] = ["YRK 4 23:55:00 23:58:00"]
     early: [Str] = ["YRK 4 00:01:00 00:03:00"]
     expect all_trains(ann, 1) == [(101, train_json(late)), (205, train_json(early))]
-    expect_days_at_york(ann, ["101/1 [{all_week}] with 205/1 [{all_week}] (180)"])
+    expect conflicts_at(ann, "YRK") == ["101/1 with 205/1 (180)"]
 
     expect copy_version(ann, 1).int_at("id") == 2
     expect put_on(ann, 101, "Fri", late, version: 2).status() == 200
-    expect_days_at_york(ann, ["101/1 [Fri] with 205/1 [Sat] (180)"], version: 2)
+    expect conflicts_at(ann, "YRK", version: 2) == ["101/1 [Fri] with 205/1 [Sat] (180)"]
   })
 }
 
@@ -761,7 +741,7 @@ test "a report counts 0 and 0 if no train calls" {
   with_draft(ann => {
     for query in ["", "?day=Mon"] {
       expect counted(ann, "YRK", query: query) == (0, 0)
-      expect_days_at_york(ann, [], query: query)
+      expect conflicts_at(ann, "YRK", query: query) == []
     }
   })
 }
@@ -775,7 +755,7 @@ test "a report counts its own station's calls, on every platform, and so does a 
     _ = put_train(ann, 4, ["DON 4 08:00:00 08:02:00"])
     for query in ["", "?day=Wed"] {
       expect counted(ann, "YRK", query: query) == (3, 3)
-      expect_days_at_york(ann, ["1/1 [{all_week}] with 2/1 [{all_week}] (60)"], query: query)
+      expect conflicts_at(ann, "YRK", query: query) == ["1/1 with 2/1 (60)"]
     }
 
     expect counted(ann, "DON") == (1, 1)
@@ -795,7 +775,7 @@ test "a call counts once however many days it runs, and so does a train that cal
     _ = put_station(ann, "DON", 240)
     calls: [Str] = ["YRK 4 08:00:00 08:02:00", "DON 4 09:00:00 09:02:00", "YRK 4 10:00:00 10:02:00"]
     _ = put_on(ann, 1, weekdays, calls)
-    expect pairs(ann, "YRK") == [] and counted(ann, "YRK") == (2, 1)
+    expect conflicts_at(ann, "YRK") == [] and counted(ann, "YRK") == (2, 1)
     expect counted(ann, "YRK", query: "?day=Tue") == (2, 1)
     expect counted(ann, "YRK", query: "?day=Sat") == (0, 0)
   })
@@ -818,7 +798,7 @@ test "a train that stands overnight isn't counted for the next day, though its c
     _ = put_on(ann, 2, "Mon", ["YRK 4 05:00:00 05:01:00"])
     for (query, wanted) in [("", (2, 2)), ("?day=Sun", (1, 1)), ("?day=Mon", (1, 1))] {
       expect counted(ann, "YRK", query: query) == wanted
-      expect_days_at_york(ann, ["1/1 [Sun] with 2/1 [Mon] (0)"], query: query)
+      expect conflicts_at(ann, "YRK", query: query) == ["1/1 [Sun] with 2/1 [Mon] (0)"]
     }
   })
 }
@@ -858,7 +838,8 @@ test "a published train can't be shifted, though its copy can" {
     expect ann.post("/versions", `{"name":"June","copy_of":1}`).int_at("id") == 2
     expect shift(ann, 1, 3_600, version: 2).text_at("calls.0.arrival") == "23:00:00"
     expect ann.get("/versions/1/trains/1").body == train_json(northbound)
-    expect pairs(ann, "YRK") == [(1, 2, 0)] and pairs(ann, "YRK", version: 2) == []
+    expect conflicts_at(ann, "YRK") == ["1/3 with 2/3 (0)"]
+    expect conflicts_at(ann, "YRK", version: 2) == []
   })
 }
 
@@ -954,21 +935,21 @@ test "a report follows a train that's shifted past midnight, moved away and remo
     _ = put_train(ann, 1, ["YRK 4 00:01:00 00:03:00"])
     expect discarded(put_train(ann, 2, ["KGX 1 21:00:00 21:00:00", "YRK 4 23:45:00 23:48:00"]))
       == []
-    expect pairs(ann, "YRK") == [] and download(ann, "YRK").body.lines().size == 1
+    expect conflicts_at(ann, "YRK") == []
 
     expect discarded(shift(ann, 2, 600)) == ["YRK"]
-    expect pairs(ann, "YRK") == [(1, 2, 180)] and download(ann, "YRK").body.lines().size == 2
+    expect conflicts_at(ann, "YRK") == ["1/1 with 2/2 (180)"]
     expect discarded(shift(ann, 2, 600)) == ["YRK"]
-    expect pairs(ann, "YRK") == [(1, 2, 120)]
+    expect conflicts_at(ann, "YRK") == ["1/1 with 2/2 (120)"]
 
     // Only its old call is at YRK.
     expect discarded(put_train(ann, 2, ["PBO 4 00:01:00 00:03:00"])) == ["YRK"]
-    expect pairs(ann, "YRK") == [] and pairs(ann, "PBO") == []
+    expect conflicts_at(ann, "YRK") == [] and conflicts_at(ann, "PBO") == []
 
     expect discarded(put_train(ann, 1, ["PBO 4 00:02:00 00:02:00"])) == ["PBO"]
-    expect pairs(ann, "PBO") == [(1, 2, 0)]
+    expect conflicts_at(ann, "PBO") == ["1/1 with 2/1 (0)"]
     expect discarded(ann.delete("/versions/1/trains/2")) == ["PBO"]
-    expect pairs(ann, "PBO") == []
+    expect conflicts_at(ann, "PBO") == []
   })
 }
 
@@ -976,7 +957,7 @@ test "a report is kept through edits that are far away, at another station or in
   with_draft(ann => {
     june = add_version(ann, "June")
     for number in [1, 2] { _ = put_train(ann, number, ["YRK 4 10:00:00 10:01:00"]) }
-    expect pairs(ann, "YRK") == [(1, 2, 0)]
+    expect conflicts_at(ann, "YRK") == ["1/1 with 2/1 (0)"]
 
     // This goes behind the server's back, so that a stored report can be told from a fresh one.
     expect write_by_hand("update train_call set platform = '5' where train = 2")
@@ -988,10 +969,10 @@ test "a report is kept through edits that are far away, at another station or in
     }
 
     expect put_station(ann, "YRK", 240).status() == 204
-    expect pairs(ann, "YRK") == [(1, 2, 0)]
+    expect conflicts_at(ann, "YRK") == ["1/1 with 2/1 (0)"]
 
     expect discarded(shift(ann, 3, -1)) == ["YRK"]
-    expect pairs(ann, "YRK") == [(1, 3, 239)]
+    expect conflicts_at(ann, "YRK") == ["1/1 with 3/1 (239)"]
   })
 }
 
@@ -1000,7 +981,7 @@ test "a report is kept through every write that isn't an edit or a change of win
   with_draft(ann => {
     _ = add_planner("cy")
     for number in [1, 2] { _ = put_train(ann, number, ["YRK 4 10:00:00 10:01:00"]) }
-    expect pairs(ann, "YRK") == [(1, 2, 0)]
+    expect conflicts_at(ann, "YRK") == ["1/1 with 2/1 (0)"]
     expect write_by_hand("update train_call set platform = '5' where train = 2")
 
     expect match write {
@@ -1013,21 +994,21 @@ test "a report is kept through every write that isn't an edit or a change of win
       else => put_train(ann, 1, ["EDB 4 10:00:00 10:01:00"]).status() == 422
     }
 
-    expect pairs(ann, "YRK") == [(1, 2, 0)]
+    expect conflicts_at(ann, "YRK") == ["1/1 with 2/1 (0)"]
   })
 }
 
 test "a report follows its window, even back to one that it was stored under" {
   with_draft(ann => {
     _ = put_train(ann, 1, ["YRK 4 10:00:00 10:01:00"])
-    expect pairs(ann, "YRK") == []
+    expect conflicts_at(ann, "YRK") == []
 
     _ = put_station(ann, "YRK", 60)
     expect discarded(put_train(ann, 2, ["YRK 4 10:03:00 10:04:00"])) == []
-    expect pairs(ann, "YRK") == [] and report(ann, "YRK").int_at("clearance_seconds") == 60
+    expect conflicts_at(ann, "YRK") == [] and report(ann, "YRK").int_at("clearance_seconds") == 60
 
     _ = put_station(ann, "YRK", 240)
-    expect pairs(ann, "YRK") == [(1, 2, 120)]
+    expect conflicts_at(ann, "YRK") == ["1/1 with 2/1 (120)"]
   })
 }
 
@@ -1037,12 +1018,12 @@ test "a report follows its window, even back to one that it was stored under" {
 test "two edits that only conflict with each other discard the report" {
   set_time_limit(5m)
   with_draft(ann => {
-    expect pairs(ann, "YRK") == []
+    expect conflicts_at(ann, "YRK") == []
     calls: List<Str> = ["YRK 4 23:55:00 23:58:00", "YRK 4 00:01:00 00:03:00"]
     simulate(only: [:slow], () => { _ = tasks.map_index(2, i => put_train(ann, i, [calls[i]])) })
 
     saved = ann.get("/versions/1/trains").int_at("items.size")
-    expect pairs(ann, "YRK") == if saved == 2 { [(0, 1, 180)] } else { [] }
+    expect conflicts_at(ann, "YRK") == if saved == 2 { ["0/1 with 1/1 (180)"] } else { [] }
   })
 }
 
@@ -1061,7 +1042,8 @@ test "an edit isn't judged by a window that's widened before it's saved" {
 
     is_saved = ann.get("/versions/1/trains/2").status() == 200
     is_wide = ann.get("/stations").int_at("items.2.clearance_seconds") == 600
-    expect pairs(ann, "YRK") == if is_saved and is_wide { [(1, 2, 300)] } else { [] }
+    expect conflicts_at(ann, "YRK")
+      == if is_saved and is_wide { ["1/1 with 2/1 (300)"] } else { [] }
   })
 }
 
@@ -1201,7 +1183,7 @@ test "whatever fails during an edit, the train is whole and its reports follow i
   set_time_limit(10m)
   with_draft(ann => {
     for number in [1, 2] { _ = put_train(ann, number, southbound) }
-    expect pairs(ann, "YRK") == [(1, 2, 0)]
+    expect conflicts_at(ann, "YRK") == ["1/1 with 2/1 (0)"]
     replies = simulate(() => tasks.map_index(2, i => {
       if i == 0 { put_train(ann, 2, northbound) } else { report(ann, "YRK") }
     }))
@@ -1210,7 +1192,7 @@ test "whatever fails during an edit, the train is whole and its reports follow i
     train = ann.get("/versions/1/trains/2").body
     is_edited = train == train_json(northbound)
     expect is_edited or (train == train_json(southbound) and replies[0].end is not :status(200))
-    expect pairs(ann, "YRK") == if is_edited { [] } else { [(1, 2, 0)] }
+    expect conflicts_at(ann, "YRK") == if is_edited { [] } else { ["1/1 with 2/1 (0)"] }
   })
 }
 
