@@ -20,6 +20,12 @@ with Keys, KeyChecks =
 
 fn with_server(scene: fn()) { test_db.run(main, database.Migrations.steps, scene) }
 
+// Starts the server on a database where an older build ran only so many of the migrations, and then
+// stored these rows.
+fn with_upgraded_server(steps_run: Size, rows: [Sql], scene: fn()) {
+  test_db.run(main, database.Migrations.steps[..steps_run], inserts: rows, scene)
+}
+
 fn with_token(name: Str, token: Str) -> TestClient {
   as_user(name).with_header("authorization", "Bearer {token}")
 }
@@ -65,10 +71,11 @@ test "staff who ask for a token for account 1 are told to change ADMIN_TOKEN" {
   })
 }
 
-// The migrations that had run, and what was stored, while account 1 could be given a token.
-const older_steps = 17
+// The migrations that had run before admin_has_no_stored_token, while account 1 could be given a
+// token, and what was stored then.
+const steps_before_admin_token_rule = 17
 
-const older_tokens: [Sql] = [
+const tokens_before_admin_token_rule: [Sql] = [
   "update account set token_hash = sha256('an older token of account 1') where id = 1",
   """
     insert into account (name, role, token_hash) values
@@ -78,7 +85,7 @@ const older_tokens: [Sql] = [
 ]
 
 test "a token that an older build gave account 1 has ended, and other accounts keep theirs" {
-  test_db.run(main, database.Migrations.steps[..older_steps], inserts: older_tokens, () => {
+  with_upgraded_server(steps_before_admin_token_rule, tokens_before_admin_token_rule, () => {
     expect with_token("leak", "an older token of account 1").get("/stations").status() == 401
     expect with_token("ann", "an older token of ann").get("/stations").status() == 200
     expect with_token("sam", "an older token of sam").get("/stations").status() == 200
@@ -136,17 +143,21 @@ fn add_version(client: TestClient, name: Str) -> Int {
   client.post("/versions", json.object().text("name", name).finish()).int_at("id")
 }
 
+fn publish(client: TestClient, version: Int) -> Reply {
+  client.post("/versions/{version}/publish", "")
+}
+
 test "a version is a draft until it's published, and every planner sees it" {
   with_server(() => {
     (ann, bo) = (add_planner("ann"), add_planner("bo"))
     (may, june) = (add_version(ann, "May"), add_version(ann, "June"))
-    expect bo.post("/versions/{may}/publish", "").text_at("status") == "published"
+    expect publish(bo, may).text_at("status") == "published"
     expect bo.get("/versions/{may}").text_at("status") == "published"
     expect bo.get("/versions/{june}").text_at("status") == "draft"
     expect bo.get("/versions").text_at("items.1.name") == "June"
 
     expect bo.get("/versions/99").status() == 404
-    expect bo.post("/versions/99/publish", "").status() == 404
+    expect publish(bo, 99).status() == 404
     expect bo.post("/versions", `{"name":""}`).status() == 400
   })
 }
@@ -177,9 +188,21 @@ fn train_json(calls: [Str], days: Str = all_week) -> Text {
   "\{\"calls\":{calls_json(calls)},\"days\":{days_json(days)}}"
 }
 
-// This leaves out `days`.
-fn put_train(client: TestClient, number: Int, calls: [Str], version: Int = 1) -> Reply {
-  client.put("/versions/{version}/trains/{number}", "\{\"calls\":{calls_json(calls)}}")
+// Without `days`, the request leaves them out.
+fn put_train(
+  client: TestClient,
+  number: Int,
+  calls: [Str],
+  version: Int = 1,
+  days: Str? = none,
+) -> Reply {
+  body = if days is some(given) {
+    train_json(calls, given)
+  } else {
+    "\{\"calls\":{calls_json(calls)}}"
+  }
+
+  client.put("/versions/{version}/trains/{number}", body)
 }
 
 // Starts with draft 1, and the stations KGX, PBO and YRK, whose windows are four minutes.
@@ -235,7 +258,7 @@ test "an edit that's refused leaves the train as it was" {
     expect put_train(ann, 1, southbound, version: 99).status() == 404
     expect ann.get("/versions/99/trains").status() == 404
 
-    _ = ann.post("/versions/1/publish", "")
+    _ = publish(ann, 1)
     expect put_train(ann, 1, southbound).text_at("code") == "published"
     expect put_train(ann, 2, southbound).status() == 409
     expect ann.delete("/versions/1/trains/1").status() == 409
@@ -317,10 +340,6 @@ test "a retry doesn't shift a train twice, even if a reply is lost" {
 
 // ## A train's days
 
-fn put_on(client: TestClient, number: Int, days: Str, calls: [Str], version: Int = 1) -> Reply {
-  client.put("/versions/{version}/trains/{number}", train_json(calls, days))
-}
-
 // Checks an edit's reply, and that train 1 is then shown in the same way.
 fn expect_train_1(client: TestClient, edited: Reply, days: Str, calls: [Str]) {
   expect edited.json_at("days") == days_json(days) and edited.json_at("calls") == calls_json(calls)
@@ -329,14 +348,14 @@ fn expect_train_1(client: TestClient, edited: Reply, days: Str, calls: [Str]) {
 
 test "a train's days are listed from Monday, and are all seven if a save leaves them out" {
   with_draft(ann => {
-    expect_train_1(ann, put_on(ann, 1, "Sun Fri", northbound), "Fri Sun", northbound)
+    expect_train_1(ann, put_train(ann, 1, northbound, days: "Sun Fri"), "Fri Sun", northbound)
     expect_train_1(ann, put_train(ann, 1, northbound), all_week, northbound)
   })
 }
 
 test "days that are empty, repeated or misspelled change nothing, and a removed train has none" {
   with_draft(ann => {
-    _ = put_on(ann, 1, "Mon", northbound)
+    _ = put_train(ann, 1, northbound, days: "Mon")
     for bad in [`[]`, `["Mon","Mon"]`, `["Monday"]`, `["Tue","mon"]`, `[0]`, `"Mon"`, `null`] {
       body = "\{\"calls\":{calls_json(southbound)},\"days\":{bad}}"
       expect ann.put("/versions/1/trains/1", body).status() == 400
@@ -350,7 +369,7 @@ test "days that are empty, repeated or misspelled change nothing, and a removed 
 
 test "a shift moves the days when the first arrival crosses midnight, and only then" {
   with_draft(ann => {
-    _ = put_on(ann, 1, "Mon Sun", ["KGX 0 23:00:00 23:59:00", "YRK 4 23:59:30 23:59:40"])
+    _ = put_train(ann, 1, ["KGX 0 23:00:00 23:59:00", "YRK 4 23:59:30 23:59:40"], days: "Mon Sun")
     late: [Str] = ["KGX 0 23:59:59 00:58:59", "YRK 4 00:59:29 00:59:39"]
     early: [Str] = ["KGX 0 00:00:00 00:59:00", "YRK 4 00:59:30 00:59:40"]
     expect_train_1(ann, shift(ann, 1, 3_599), "Mon Sun", late)
@@ -460,7 +479,7 @@ test "a train that calls twice has its conflicts in order of the other train, pu
     expect conflicts_at(ann, "YRK") == ["1/2 with 5/1 (60)", "1/1 with 9/1 (120)"]
 
     expect shift(ann, 5, 60).status() == 200
-    expect ann.post("/versions/1/publish", "").status() == 200
+    expect publish(ann, 1).status() == 200
     expect conflicts_at(ann, "YRK") == ["1/2 with 5/1 (120)", "1/1 with 9/1 (120)"]
   })
 }
@@ -491,10 +510,10 @@ test "a train's conflicts with itself come before those with a higher train" {
 test "a copy of a published version is a draft with its own trains and reports" {
   with_draft(ann => {
     for number in [1, 2] { _ = put_train(ann, number, northbound) }
-    _ = ann.post("/versions/1/publish", "")
+    _ = publish(ann, 1)
     expect report(ann, "YRK", version: 2).status() == 404
 
-    draft = ann.post("/versions", `{"name":"June","copy_of":1}`)
+    draft = copy_version(ann, 1, "June")
     expect draft.int_at("id") == 2 and draft.text_at("status") == "draft"
     expect ann.get("/versions/2/trains/1").body == train_json(northbound)
     expect conflicts_at(ann, "YRK", version: 2) == ["1/3 with 2/3 (0)"]
@@ -504,7 +523,7 @@ test "a copy of a published version is a draft with its own trains and reports" 
     expect conflicts_at(ann, "YRK") == ["1/3 with 2/3 (0)"]
 
     // 3 is the id that the copy itself would get.
-    expect ann.post("/versions", `{"name":"July","copy_of":3}`).status() == 404
+    expect copy_version(ann, 3, "July").status() == 404
     expect ann.get("/versions").int_at("items.size") == 2
   })
 }
@@ -515,13 +534,13 @@ const weekdays: Str = "Mon Tue Wed Thu Fri"
 
 test "a weekday train conflicts with another only on the days that they share" {
   with_draft(ann => {
-    _ = put_on(ann, 1, weekdays, ["YRK 4 08:00:00 08:02:00"])
+    _ = put_train(ann, 1, ["YRK 4 08:00:00 08:02:00"], days: weekdays)
     expect conflicts_at(ann, "YRK") == []
     calls: [Str] = ["YRK 4 08:03:00 08:04:00"]
-    expect discarded(put_on(ann, 2, "Sun", calls)) == ["YRK"]
+    expect discarded(put_train(ann, 2, calls, days: "Sun")) == ["YRK"]
     expect conflicts_at(ann, "YRK") == []
 
-    edited = put_on(ann, 2, "Sun Fri", calls)
+    edited = put_train(ann, 2, calls, days: "Sun Fri")
     expect edited.json_at("days") == `["Fri","Sun"]` and discarded(edited) == ["YRK"]
     expect conflicts_at(ann, "YRK") == ["1/1 [Fri] with 2/1 [Fri] (60)"]
 
@@ -532,10 +551,10 @@ test "a weekday train conflicts with another only on the days that they share" {
 
 test "Sunday night conflicts with Monday morning, in the report for either day" {
   with_draft(ann => {
-    _ = put_on(ann, 1, "Sun", ["YRK 4 23:55:00 23:58:00"])
+    _ = put_train(ann, 1, ["YRK 4 23:55:00 23:58:00"], days: "Sun")
     expect conflicts_at(ann, "YRK") == []
     for (number, days) in [(2, "Mon"), (3, "Sun")] {
-      _ = put_on(ann, number, days, ["YRK 4 00:01:00 00:03:00"])
+      _ = put_train(ann, number, ["YRK 4 00:01:00 00:03:00"], days: days)
       expect conflicts_at(ann, "YRK") == ["1/1 [Sun] with 2/1 [Mon] (180)"]
     }
 
@@ -551,7 +570,7 @@ test "a day's report has its conflicts unchanged and in order, and follows a cha
   with_draft(ann => {
     calls: [Str] = ["YRK 4 10:00:00 10:01:00"]
     for (number, days) in [(1, "Fri Sat"), (2, "Fri"), (3, "Fri Sat"), (4, "Sat")] {
-      _ = put_on(ann, number, days, calls)
+      _ = put_train(ann, number, calls, days: days)
     }
 
     on_saturday: List<Text> = [
@@ -562,7 +581,7 @@ test "a day's report has its conflicts unchanged and in order, and follows a cha
     expect conflicts_at(ann, "YRK", query: "?day=Sat") == on_saturday
     expect conflicts_at(ann, "YRK").size == 5
 
-    _ = put_on(ann, 4, "Sun", calls)
+    _ = put_train(ann, 4, calls, days: "Sun")
     expect conflicts_at(ann, "YRK", query: "?day=Sat") == on_saturday[..1]
   })
 }
@@ -578,8 +597,8 @@ fn expect_only_on(client: TestClient, days: Str, conflict: Text) {
 
 test "two trains that stand overnight together are in the next day's report, which counts neither" {
   with_draft(ann => {
-    _ = put_on(ann, 1, "Sat", ["YRK 4 22:00:00 06:00:00"])
-    _ = put_on(ann, 2, "Sat", ["YRK 4 23:00:00 05:00:00"])
+    _ = put_train(ann, 1, ["YRK 4 22:00:00 06:00:00"], days: "Sat")
+    _ = put_train(ann, 2, ["YRK 4 23:00:00 05:00:00"], days: "Sat")
     expect_only_on(ann, "Sat Sun", "1/1 [Sat] with 2/1 [Sat] (0)")
     expect counted(ann, "YRK", query: "?day=Sat") == (2, 2)
     expect counted(ann, "YRK", query: "?day=Sun") == (0, 0)
@@ -591,18 +610,18 @@ test "two trains that stand overnight together are in the next day's report, whi
 
 test "one second on the platform together puts a conflict in the next day's report" {
   with_draft(ann => {
-    _ = put_on(ann, 1, "Sat", ["YRK 4 22:00:00 06:00:00"])
-    _ = put_on(ann, 2, "Sat", ["YRK 4 23:00:00 23:59:59"])
+    _ = put_train(ann, 1, ["YRK 4 22:00:00 06:00:00"], days: "Sat")
+    _ = put_train(ann, 2, ["YRK 4 23:00:00 23:59:59"], days: "Sat")
     expect_only_on(ann, "Sat", "1/1 [Sat] with 2/1 [Sat] (0)")
-    _ = put_on(ann, 2, "Sat", ["YRK 4 23:00:00 00:00:00"])
+    _ = put_train(ann, 2, ["YRK 4 23:00:00 00:00:00"], days: "Sat")
     expect_only_on(ann, "Sat Sun", "1/1 [Sat] with 2/1 [Sat] (0)")
   })
 }
 
 test "a night that only one of two trains stands through isn't in the next day's report" {
   with_draft(ann => {
-    _ = put_on(ann, 1, "Mon Sat", ["YRK 4 22:00:00 06:00:00"])
-    _ = put_on(ann, 2, "Wed Sat", ["YRK 4 23:00:00 05:00:00"])
+    _ = put_train(ann, 1, ["YRK 4 22:00:00 06:00:00"], days: "Mon Sat")
+    _ = put_train(ann, 2, ["YRK 4 23:00:00 05:00:00"], days: "Wed Sat")
     expect_only_on(ann, "Sat Sun", "1/1 [Sat] with 2/1 [Sat] (0)")
   })
 }
@@ -627,12 +646,12 @@ test "a day's report is named for it, and anything but one day is refused" {
 test "a time at another station can move a call to another day" {
   with_draft(ann => {
     _ = put_station(ann, "DON", 240)
-    _ = put_on(ann, 1, "Fri", ["DON 4 23:40:00 23:42:00", "YRK 4 00:10:00 00:12:00"])
+    _ = put_train(ann, 1, ["DON 4 23:40:00 23:42:00", "YRK 4 00:10:00 00:12:00"], days: "Fri")
     expect conflicts_at(ann, "YRK") == []
-    _ = put_on(ann, 2, "Sat", ["YRK 4 00:13:00 00:14:00"])
+    _ = put_train(ann, 2, ["YRK 4 00:13:00 00:14:00"], days: "Sat")
     expect conflicts_at(ann, "YRK") == ["1/2 [Sat] with 2/1 [Sat] (60)"]
 
-    edited = put_on(ann, 1, "Fri", ["DON 4 00:01:00 00:02:00", "YRK 4 00:10:00 00:12:00"])
+    edited = put_train(ann, 1, ["DON 4 00:01:00 00:02:00", "YRK 4 00:10:00 00:12:00"], days: "Fri")
     expect discarded(edited) == ["YRK"]
     expect conflicts_at(ann, "YRK") == []
   })
@@ -642,8 +661,8 @@ test "a report follows a train that's shifted round the week" {
   with_draft(ann => {
     late: [Str] = ["YRK 4 23:50:00 23:52:00"]
     early: [Str] = ["YRK 4 00:10:00 00:12:00"]
-    _ = put_on(ann, 1, "Fri Sun", late)
-    _ = put_on(ann, 2, "Mon", ["YRK 4 00:13:00 00:14:00"])
+    _ = put_train(ann, 1, late, days: "Fri Sun")
+    _ = put_train(ann, 2, ["YRK 4 00:13:00 00:14:00"], days: "Mon")
     expect conflicts_at(ann, "YRK") == []
 
     expect_train_1(ann, shift(ann, 1, 1_200), "Mon Sat", early)
@@ -658,16 +677,16 @@ test "a report follows a train that's shifted round the week" {
 test "a train that stands overnight holds the next morning, in a copy too, which keeps its days" {
   with_draft(ann => {
     overnight: [Str] = ["YRK 4 22:00:00 06:00:00"]
-    _ = put_on(ann, 1, "Sat", overnight)
-    _ = put_on(ann, 2, "Sun", ["YRK 4 05:00:00 05:01:00"])
-    _ = put_on(ann, 3, "Sat", ["YRK 4 05:00:00 05:01:00"])
+    _ = put_train(ann, 1, overnight, days: "Sat")
+    _ = put_train(ann, 2, ["YRK 4 05:00:00 05:01:00"], days: "Sun")
+    _ = put_train(ann, 3, ["YRK 4 05:00:00 05:01:00"], days: "Sat")
     expect copy_version(ann, 1).int_at("id") == 2
     for version in [1, 2] {
       expect conflicts_at(ann, "YRK", version) == ["1/1 [Sat] with 2/1 [Sun] (0)"]
     }
 
-    _ = ann.post("/versions/2/publish", "")
-    expect put_on(ann, 1, "Fri", overnight, version: 2).status() == 409
+    _ = publish(ann, 2)
+    expect put_train(ann, 1, overnight, version: 2, days: "Fri").status() == 409
     expect ann.get("/versions/2/trains/1").body == train_json(overnight, "Sat")
     expect all_trains(ann, 2) == all_trains(ann, 1)
     expect conflicts_at(ann, "YRK", version: 2) == ["1/1 [Sat] with 2/1 [Sun] (0)"]
@@ -677,10 +696,10 @@ test "a train that stands overnight holds the next morning, in a copy too, which
 test "a pair's distance is the least over its runs, and its days are of every run that conflicts" {
   with_draft(ann => {
     _ = put_station(ann, "YRK", 86_400)
-    _ = put_on(ann, 1, "Mon", ["YRK 4 08:00:00 08:01:00"])
-    _ = put_on(ann, 2, "Tue", ["YRK 4 07:00:00 07:01:00"])
+    _ = put_train(ann, 1, ["YRK 4 08:00:00 08:01:00"], days: "Mon")
+    _ = put_train(ann, 2, ["YRK 4 07:00:00 07:01:00"], days: "Tue")
     expect conflicts_at(ann, "YRK") == ["1/1 [Mon] with 2/1 [Tue] (82740)"]
-    _ = put_on(ann, 2, "Mon Tue", ["YRK 4 07:00:00 07:01:00"])
+    _ = put_train(ann, 2, ["YRK 4 07:00:00 07:01:00"], days: "Mon Tue")
     expect conflicts_at(ann, "YRK") == ["1/1 [Mon] with 2/1 [Mon Tue] (3540)"]
   })
 }
@@ -692,10 +711,10 @@ test "two calls of one train conflict on different runs, but a call never does w
       "KGX 1 20:00:00 20:00:00",
       "YRK 4 07:58:00 07:59:00",
     ]
-    _ = put_on(ann, 1, "Mon Wed", round_trip)
+    _ = put_train(ann, 1, round_trip, days: "Mon Wed")
     _ = put_train(ann, 2, ["YRK 5 12:00:00 11:59:59"])
     expect conflicts_at(ann, "YRK") == []
-    _ = put_on(ann, 1, "Mon Sun", round_trip)
+    _ = put_train(ann, 1, round_trip, days: "Mon Sun")
     expect conflicts_at(ann, "YRK") == ["1/1 [Mon] with 1/3 [Mon] (60)"]
   })
 }
@@ -715,8 +734,7 @@ const trains_before_days: [Sql] = [
 ]
 
 test "trains that an older build published run daily, and can be given days in a copy" {
-  steps = database.Migrations.steps[..steps_before_days]
-  test_db.run(main, steps, inserts: trains_before_days, () => {
+  with_upgraded_server(steps_before_days, trains_before_days, () => {
     ann = add_planner("ann")
     late: [Str] = ["YRK 4 23:55:00 23:58:00"]
     early: [Str] = ["YRK 4 00:01:00 00:03:00"]
@@ -724,7 +742,7 @@ test "trains that an older build published run daily, and can be given days in a
     expect conflicts_at(ann, "YRK") == ["101/1 with 205/1 (180)"]
 
     expect copy_version(ann, 1).int_at("id") == 2
-    expect put_on(ann, 101, "Fri", late, version: 2).status() == 200
+    expect put_train(ann, 101, late, version: 2, days: "Fri").status() == 200
     expect conflicts_at(ann, "YRK", version: 2) == ["101/1 [Fri] with 205/1 [Sat] (180)"]
   })
 }
@@ -761,7 +779,7 @@ test "a report counts its own station's calls, on every platform, and so does a 
     expect counted(ann, "DON") == (1, 1)
 
     expect copy_version(ann, 1).int_at("id") == 2
-    expect ann.post("/versions/2/publish", "").status() == 200
+    expect publish(ann, 2).status() == 200
     expect counted(ann, "YRK", version: 2) == (3, 3)
     expect csv.rows(download(ann, "YRK", version: 2).body, ',').map(row => row.size) == [14, 14]
 
@@ -774,7 +792,7 @@ test "a call counts once however many days it runs, and so does a train that cal
   with_draft(ann => {
     _ = put_station(ann, "DON", 240)
     calls: [Str] = ["YRK 4 08:00:00 08:02:00", "DON 4 09:00:00 09:02:00", "YRK 4 10:00:00 10:02:00"]
-    _ = put_on(ann, 1, weekdays, calls)
+    _ = put_train(ann, 1, calls, days: weekdays)
     expect conflicts_at(ann, "YRK") == [] and counted(ann, "YRK") == (2, 1)
     expect counted(ann, "YRK", query: "?day=Tue") == (2, 1)
     expect counted(ann, "YRK", query: "?day=Sat") == (0, 0)
@@ -785,7 +803,7 @@ test "a call counts on the day that it arrives, which may not be the day that it
   with_draft(ann => {
     _ = put_station(ann, "DON", 240)
     calls: [Str] = ["YRK 4 23:00:00 23:02:00", "DON 4 23:40:00 23:42:00", "YRK 4 00:10:00 00:12:00"]
-    _ = put_on(ann, 1, "Fri", calls)
+    _ = put_train(ann, 1, calls, days: "Fri")
     expect counted(ann, "YRK") == (2, 1)
     for query in ["?day=Fri", "?day=Sat"] { expect counted(ann, "YRK", query: query) == (1, 1) }
     expect counted(ann, "YRK", query: "?day=Sun") == (0, 0)
@@ -794,8 +812,8 @@ test "a call counts on the day that it arrives, which may not be the day that it
 
 test "a train that stands overnight isn't counted for the next day, though its conflict is there" {
   with_draft(ann => {
-    _ = put_on(ann, 1, "Sun", ["YRK 4 22:00:00 06:00:00"])
-    _ = put_on(ann, 2, "Mon", ["YRK 4 05:00:00 05:01:00"])
+    _ = put_train(ann, 1, ["YRK 4 22:00:00 06:00:00"], days: "Sun")
+    _ = put_train(ann, 2, ["YRK 4 05:00:00 05:01:00"], days: "Mon")
     for (query, wanted) in [("", (2, 2)), ("?day=Sun", (1, 1)), ("?day=Mon", (1, 1))] {
       expect counted(ann, "YRK", query: query) == wanted
       expect conflicts_at(ann, "YRK", query: query) == ["1/1 [Sun] with 2/1 [Mon] (0)"]
@@ -807,14 +825,14 @@ test "the counts follow edits that discard no report" {
   with_draft(ann => {
     (sunday, york) = ("?day=Sun", "YRK 4 00:10:00 00:12:00")
     expect counted(ann, "YRK", query: sunday) == (0, 0)
-    expect discarded(put_on(ann, 1, "Sun", ["KGX 1 00:01:00 00:02:00", york])) == []
+    expect discarded(put_train(ann, 1, ["KGX 1 00:01:00 00:02:00", york], days: "Sun")) == []
     expect counted(ann, "YRK", query: sunday) == (1, 1)
 
     // Only a time at another station changes, and then only the days.
     late: [Str] = ["KGX 1 23:00:00 23:02:00", york]
-    expect discarded(put_on(ann, 1, "Sun", late)) == []
+    expect discarded(put_train(ann, 1, late, days: "Sun")) == []
     expect counted(ann, "YRK", query: sunday) == (0, 0)
-    expect discarded(put_on(ann, 1, "Sat", late)) == []
+    expect discarded(put_train(ann, 1, late, days: "Sat")) == []
     expect counted(ann, "YRK", query: sunday) == (1, 1)
 
     expect discarded(shift(ann, 1, -601)) == []
@@ -829,13 +847,13 @@ test "the counts follow edits that discard no report" {
 test "a published train can't be shifted, though its copy can" {
   with_draft(ann => {
     for number in [1, 2] { _ = put_train(ann, number, northbound) }
-    _ = ann.post("/versions/1/publish", "")
+    _ = publish(ann, 1)
     for seconds in [3_600, 0] {
       refusal = shift(ann, 1, seconds)
       expect refusal.status() == 409 and refusal.text_at("code") == "published"
     }
 
-    expect ann.post("/versions", `{"name":"June","copy_of":1}`).int_at("id") == 2
+    expect copy_version(ann, 1, "June").int_at("id") == 2
     expect shift(ann, 1, 3_600, version: 2).text_at("calls.0.arrival") == "23:00:00"
     expect ann.get("/versions/1/trains/1").body == train_json(northbound)
     expect conflicts_at(ann, "YRK") == ["1/3 with 2/3 (0)"]
@@ -867,7 +885,7 @@ test "the database takes a write to a draft's trains, but not to a published ver
   with_draft(ann => {
     _ = put_train(ann, 1, southbound)
     expect write_by_hand("insert into train values (1, 2)")
-    if is_published { _ = ann.post("/versions/1/publish", "") }
+    if is_published { _ = publish(ann, 1) }
     expect write_by_hand(statement) == not is_published
   })
 }
@@ -877,7 +895,7 @@ test "the database won't unpublish a version, or move a train or a call into or 
     june = add_version(ann, "June")
     for version in [1, june] { _ = put_train(ann, 1, southbound, version) }
     expect write_by_hand("insert into train values (1, 2), (2, 3)")
-    _ = ann.post("/versions/1/publish", "")
+    _ = publish(ann, 1)
 
     expect not write_by_hand("update timetable_version set status = 'draft' where id = 1")
     expect not write_by_hand("update train set number = 4 where number = 2")
@@ -886,7 +904,7 @@ test "the database won't unpublish a version, or move a train or a call into or 
     expect not write_by_hand("update train_call set version_id = 1, train = 2 where version_id = 2")
     expect not write_by_hand("update train_call set version_id = 2, train = 3 where version_id = 1")
 
-    expect ann.post("/versions/1/publish", "").text_at("status") == "published"
+    expect publish(ann, 1).text_at("status") == "published"
     expect ann.get("/versions/1/trains/1").body == train_json(southbound)
   })
 }
@@ -915,7 +933,7 @@ test "whatever is deleted, renumbered or truncated, published versions stay as t
   statement = each(ways_to_remove)
   with_draft(ann => {
     _ = put_train(ann, 1, southbound)
-    for version in [1, add_version(ann, "June")] { _ = ann.post("/versions/{version}/publish", "") }
+    for version in [1, add_version(ann, "June")] { _ = publish(ann, version) }
     before = (ann.get("/versions").body, all_trains(ann, 1))
 
     expect not write_by_hand(statement)
@@ -990,7 +1008,7 @@ test "a report is kept through every write that isn't an edit or a change of win
       "station" => put_station(ann, "EDB", 60).status() == 204
       "version" => add_version(ann, "June") == 2
       "copy" => copy_version(ann, 1).status() == 201
-      "publish" => ann.post("/versions/1/publish", "").status() == 200
+      "publish" => publish(ann, 1).status() == 200
       else => put_train(ann, 1, ["EDB 4 10:00:00 10:01:00"]).status() == 422
     }
 
@@ -1053,7 +1071,7 @@ test "an edit that's under way doesn't land after the version is published" {
     seen = simulate(only: [:slow], () => tasks.map_index(2, i => {
       if i == 0 { return put_train(ann, 1, southbound) }
       wait(100ms)
-      published = ann.post("/versions/1/publish", "")
+      published = publish(ann, 1)
       if published.end is :status(200) { ann.get("/versions/1/trains") } else { published }
     }))
 
@@ -1061,8 +1079,8 @@ test "an edit that's under way doesn't land after the version is published" {
   })
 }
 
-fn copy_version(client: TestClient, source: Int) -> Reply {
-  client.post("/versions", json.object().text("name", "Copy").int("copy_of", source).finish())
+fn copy_version(client: TestClient, source: Int, name: Str = "Copy") -> Reply {
+  client.post("/versions", json.object().text("name", name).int("copy_of", source).finish())
 }
 
 // Each train that the version lists, with its calls.
@@ -1442,20 +1460,25 @@ test "a write that's waiting for an edit isn't overtaken by a later edit, in any
   })
 }
 
-// One server's edits to a version queue, so here the test plays a second server.
+// Plays a second server, whose edit doesn't go through this one's queues. It takes `lock`, adds a
+// train to version 1 that's at YRK's platform 4 from 23:55 to 23:58, and commits after two seconds.
+fn add_train_on_another_server(number: Int, lock: Sql) {
+  with db.Pool = db.new_pool(), db.Db = test_db.of_scene() {
+    db.transaction_no_retry(tx => {
+      tx.execute(db.unchecked(lock))
+      tx.execute(db.unchecked("insert into train values (1, {number})"))
+      _ = tx.execute_and_count(
+        db.unchecked("insert into train_call values (1, {number}, 1, 'YRK', '4', '23:55', '23:58')")
+      )
+      wait(2s)
+    })
+  }
+}
+
 test "an edit waits for another server's edit to its version, and is judged by what that saved" {
   with_draft(ann => {
     (_, reply) = tasks.all(
-      () => with db.Pool = db.new_pool(), db.Db = test_db.of_scene() {
-        db.transaction_no_retry(tx => {
-          tx.execute(db.unchecked("select 1 from timetable_version for share"))
-          tx.execute(db.unchecked("insert into train values (1, 1)"))
-          _ = tx.execute_and_count(
-            db.unchecked("insert into train_call values (1, 1, 1, 'YRK', '4', '23:55', '23:58')")
-          )
-          wait(2s)
-        })
-      },
+      () => add_train_on_another_server(1, lock: "select 1 from timetable_version for share"),
       () => {
         wait(1s)
         put_train(ann, 2, ["YRK 4 00:01:00 00:03:00"])
@@ -1466,23 +1489,13 @@ test "an edit waits for another server's edit to its version, and is judged by w
   })
 }
 
-// The test plays a second server again. Its lock on the table stops the reader once it has the
-// stored report, and before it has counted.
+// The lock on the table stops the reader once it has the stored report, and before it has counted.
 test "a report's counts and conflicts are of one moment, though an edit lands as it's read" {
   with_draft(ann => {
     _ = put_train(ann, 1, ["YRK 4 00:01:00 00:03:00"])
     before = report(ann, "YRK").body
     (_, during) = tasks.all(
-      () => with db.Pool = db.new_pool(), db.Db = test_db.of_scene() {
-        db.transaction_no_retry(tx => {
-          tx.execute(db.unchecked("lock table train_call"))
-          tx.execute(db.unchecked("insert into train values (1, 2)"))
-          _ = tx.execute_and_count(
-            db.unchecked("insert into train_call values (1, 2, 1, 'YRK', '4', '23:55', '23:58')")
-          )
-          wait(2s)
-        })
-      },
+      () => add_train_on_another_server(2, lock: "lock table train_call"),
       () => {
         wait(1s)
         report(ann, "YRK")
@@ -1554,7 +1567,7 @@ test "a stranger can't read or change anything" {
     expect shift(anonymous(), 1, 60).status() == 401
     expect anonymous().delete(train).status() == 401
     expect anonymous().post("/versions", `{"name":"June"}`).status() == 401
-    expect anonymous().post("/versions/1/publish", "").status() == 401
+    expect publish(anonymous(), 1).status() == 401
   })
 }
 
@@ -1639,7 +1652,7 @@ fn Expected.act(edit self, client: TestClient, action: model.Action) {
     :publish(pick) => {
       id = @id(pick)
       @versions[id - 1].is_published = true
-      expect client.post("/versions/{id}/publish", "").status() == 200
+      expect publish(client, id).status() == 200
     }
     :back_up => {
       @backup = (@versions, @windows)
