@@ -1,50 +1,37 @@
 // These tests run the real server beside an empty database, on a simulated network and clock.
 import csv
-import json
 import keys { FakeKeys }
 import sql
 import tasks
 import server/access_test { Customer }
 import server/db { Schema }
-import server/scenarios { Reply, TestClient, anonymous, as_user, kill, start, wait }
+import server/scenarios { Reply, TestClient, anonymous, kill, start, wait }
 import server/test_db
+import ./scenes/api {
+  add_account, add_planner, add_version, admin, all_trains, all_week, calls_json, conflicts_at,
+  copy_version, counted, days_json, discarded, download, expect_train_1, northbound, publish,
+  put_station, put_train, report, shift, southbound, train_json, weekdays, with_draft, with_token,
+}
+import ./scenes/by_hand { add_train_on_another_server, hold, keep_busy, write_by_hand }
 import ./model { time_text }
 
 with scenarios
 
-const admin_token: Str = "the admin's token for tests"
+pub const admin_token: Str = "the admin's token for tests"
 
 // The test database accepts any client, so its password is empty.
 with Keys, KeyChecks =
   FakeKeys.with_keys([("DATABASE_URL", "".bytes), ("ADMIN_TOKEN", admin_token.bytes)])
 
-fn with_server(scene: fn()) { test_db.run(main, database.Migrations.steps, scene) }
+pub fn with_server(scene: fn()) { test_db.run(main, database.Migrations.steps, scene) }
 
 // Starts the server on a database where an older build ran only so many of the migrations, and then
 // stored these rows.
-fn with_upgraded_server(steps_run: Size, rows: [Sql], scene: fn()) {
+pub fn with_upgraded_server(steps_run: Size, rows: [Sql], scene: fn()) {
   test_db.run(main, database.Migrations.steps[..steps_run], inserts: rows, scene)
 }
 
-fn with_token(name: Str, token: Str) -> TestClient {
-  as_user(name).with_header("authorization", "Bearer {token}")
-}
-
-fn admin() -> TestClient { with_token("admin", admin_token) }
-
-fn add_account(name: Str, role: Str) -> TestClient {
-  body = json.object().text("name", name).text("role", role).finish()
-  id = admin().post("/accounts", body).int_at("id")
-  with_token(name, admin().post("/accounts/{id}/token", "").text_at("token"))
-}
-
-fn add_planner(name: Str) -> TestClient { add_account(name, "planner") }
-
 // ## Accounts and stations
-
-fn put_station(client: TestClient, code: Str, window: Int) -> Reply {
-  client.put("/stations/{code}", json.object().int("clearance_seconds", window).finish())
-}
 
 test "only staff hand out tokens, and a new token ends the last one" {
   with_server(() => {
@@ -139,14 +126,6 @@ test "a station keeps the last valid window that it was given" {
 
 // ## Versions
 
-fn add_version(client: TestClient, name: Str) -> Int {
-  client.post("/versions", json.object().text("name", name).finish()).int_at("id")
-}
-
-fn publish(client: TestClient, version: Int) -> Reply {
-  client.post("/versions/{version}/publish", "")
-}
-
 test "a version is a draft until it's published, and every planner sees it" {
   with_server(() => {
     (ann, bo) = (add_planner("ann"), add_planner("bo"))
@@ -163,65 +142,6 @@ test "a version is a draft until it's published, and every planner sees it" {
 }
 
 // ## Trains
-
-const all_week: Str = "Mon Tue Wed Thu Fri Sat Sun"
-
-// Takes days such as "Fri Sun".
-fn days_json(days: Str) -> Text { json.encode(days.words().map(day => copy day)) }
-
-// Takes calls such as "YRK 4 23:55:00 23:58:00".
-fn calls_json(calls: [Str]) -> Text {
-  items = calls.map(call => {
-    [station, platform, arrival, departure] = call.split(' ').list() else panic("not a call")
-    json.object()
-      .text("station", station)
-      .text("platform", platform)
-      .text("arrival", arrival)
-      .text("departure", departure)
-      .finish()
-  })
-
-  "[{items.join(",")}]"
-}
-
-fn train_json(calls: [Str], days: Str = all_week) -> Text {
-  "\{\"calls\":{calls_json(calls)},\"days\":{days_json(days)}}"
-}
-
-// Without `days`, the request leaves them out.
-fn put_train(
-  client: TestClient,
-  number: Int,
-  calls: [Str],
-  version: Int = 1,
-  days: Str? = none,
-) -> Reply {
-  body = if days is some(given) {
-    train_json(calls, given)
-  } else {
-    "\{\"calls\":{calls_json(calls)}}"
-  }
-
-  client.put("/versions/{version}/trains/{number}", body)
-}
-
-// Starts with draft 1, and the stations KGX, PBO and YRK, whose windows are four minutes.
-fn with_draft(scene: fn(TestClient)) {
-  with_server(() => {
-    ann = add_planner("ann")
-    for code in ["KGX", "PBO", "YRK"] { expect put_station(ann, code, 240).status() == 204 }
-    expect add_version(ann, "May") == 1
-    scene(ann)
-  })
-}
-
-const northbound: [Str] = [
-  "KGX 0 22:00:00 22:00:00",
-  "PBO 4A 22:50:10 22:52:20",
-  "YRK 10 23:59:00 00:02:00",
-]
-
-const southbound: [Str] = ["YRK 3 06:00:00 06:01:00", "KGX 1 08:00:00 08:00:00"]
 
 test "a train is saved, replaced and removed as a whole, in its own version alone" {
   with_draft(ann => {
@@ -273,13 +193,6 @@ test "when two planners save one train at once, their calls aren't mixed" {
     expect statuses == [200, 200]
     expect wanted.any(calls => ann.get("/versions/1/trains/1").body == train_json(calls))
   })
-}
-
-fn shift(client: TestClient, number: Int, seconds: Int, version: Int = 1) -> Reply {
-  client.post(
-    "/versions/{version}/trains/{number}/shift",
-    json.object().int("seconds", seconds).finish(),
-  )
 }
 
 test "a shift moves all of a train's calls, past midnight and back" {
@@ -340,12 +253,6 @@ test "a retry doesn't shift a train twice, even if a reply is lost" {
 
 // ## A train's days
 
-// Checks an edit's reply, and that train 1 is then shown in the same way.
-fn expect_train_1(client: TestClient, edited: Reply, days: Str, calls: [Str]) {
-  expect edited.json_at("days") == days_json(days) and edited.json_at("calls") == calls_json(calls)
-  expect client.get("/versions/1/trains/1").body == train_json(calls, days)
-}
-
 test "a train's days are listed from Monday, and are all seven if a save leaves them out" {
   with_draft(ann => {
     expect_train_1(ann, put_train(ann, 1, northbound, days: "Sun Fri"), "Fri Sun", northbound)
@@ -385,40 +292,6 @@ test "a shift moves the days when the first arrival crosses midnight, and only t
 }
 
 // ## Reports
-
-fn report(client: TestClient, code: Str, version: Int = 1, query: Str = "") -> Reply {
-  client.get("/versions/{version}/stations/{code}/conflicts{query}")
-}
-
-fn download(client: TestClient, code: Str, version: Int = 1, query: Str = "") -> Reply {
-  client.get("/versions/{version}/stations/{code}/conflicts.csv{query}")
-}
-
-fn call_text(train: Str, position: Str, days: Str) -> Text {
-  if days == all_week { "{train}/{position}" } else { "{train}/{position} [{days}]" }
-}
-
-// Returns a report's conflicts, and checks that its spreadsheet has the same. Each is written as in
-// "1/2 [Sat] with 5/1 [Sat Sun] (60)", which gives each call's train, position and days, and then
-// their distance. Days are left out where they're all seven.
-fn conflicts_at(client: TestClient, code: Str, version: Int = 1, query: Str = "") -> List<Text> {
-  reply = report(client, code, version, query)
-  in_json = List.filled_by(reply.int_at("conflicts.size"), i => {
-    calls = ["conflicts.{i}.first", "conflicts.{i}.second"].map(call => {
-      days = json.decode<List<Text>>(reply.json_at("{call}.days")).join(" ")
-      call_text("{reply.int_at("{call}.train")}", "{reply.int_at("{call}.position")}", days)
-    })
-
-    "{calls.join(" with ")} ({reply.int_at("conflicts.{i}.distance_seconds")})"
-  })
-
-  rows = csv.rows(download(client, code, version, query).body, ',')
-  expect in_json == rows[1..].map(row => {
-    "{call_text(row[2], row[3], row[12])} with {call_text(row[6], row[7], row[13])} ({row[10]})"
-  })
-
-  in_json
-}
 
 test "a report shows both calls of a conflict across midnight" {
   with_draft(ann => {
@@ -529,8 +402,6 @@ test "a copy of a published version is a draft with its own trains and reports" 
 }
 
 // ## Reports and days
-
-const weekdays: Str = "Mon Tue Wed Thu Fri"
 
 test "a weekday train conflicts with another only on the days that they share" {
   with_draft(ann => {
@@ -749,12 +620,6 @@ test "trains that an older build published run daily, and can be given days in a
 
 // ## A report's counts
 
-// The report's calls, and its trains.
-fn counted(client: TestClient, code: Str, version: Int = 1, query: Str = "") -> (Int, Int) {
-  reply = report(client, code, version, query)
-  (reply.int_at("call_count"), reply.int_at("train_count"))
-}
-
 test "a report counts 0 and 0 if no train calls" {
   with_draft(ann => {
     for query in ["", "?day=Mon"] {
@@ -861,15 +726,6 @@ test "a published train can't be shifted, though its copy can" {
   })
 }
 
-// Sends a statement behind the server's back, and returns true if the database took it.
-fn write_by_hand(statement: Sql) -> Bool {
-  with db.Pool = db.new_pool(), db.Db = test_db.of_scene() {
-    _ = db.execute(db.unchecked(statement)) catch _ { return false }
-  }
-
-  true
-}
-
 // Version 1's train 1 has calls, and its train 2 has none, so no foreign key refuses these.
 const writes_to_version_1: [Sql] = [
   "insert into train values (1, 3)",
@@ -943,10 +799,6 @@ test "whatever is deleted, renumbered or truncated, published versions stay as t
 }
 
 // ## Stored reports
-
-fn discarded(reply: Reply) -> List<Text> {
-  json.decode<List<Text>>(reply.json_at("discarded_reports"))
-}
 
 test "a report follows a train that's shifted past midnight, moved away and removed" {
   with_draft(ann => {
@@ -1079,19 +931,6 @@ test "an edit that's under way doesn't land after the version is published" {
   })
 }
 
-fn copy_version(client: TestClient, source: Int, name: Str = "Copy") -> Reply {
-  client.post("/versions", json.object().text("name", name).int("copy_of", source).finish())
-}
-
-// Each train that the version lists, with its calls.
-fn all_trains(client: TestClient, version: Int) -> List<(Int, Text)> {
-  listed = client.get("/versions/{version}/trains")
-  List.filled_by(listed.int_at("items.size"), i => {
-    number = listed.int_at("items.{i}.number")
-    (number, client.get("/versions/{version}/trains/{number}").body)
-  })
-}
-
 // A copy's two statements go in one message, so no slow message can come between them. With this,
 // version 2 stops after its trains are written and before their calls, while the test holds a lock.
 const pause_in_copy: [Sql] = [
@@ -1104,19 +943,6 @@ const pause_in_copy: [Sql] = [
     for each row when (new.version_id = 2) execute function pause()
     """,
 ]
-
-// Keeps the locks that `statement` takes. It's sent each second, since an idle transaction is
-// ended.
-fn hold(statement: Sql, time: Duration) {
-  with db.Pool = db.new_pool(), db.Db = test_db.of_scene() {
-    db.transaction_no_retry(tx => {
-      for _ in 0..time.seconds() {
-        _ = tx.execute_and_count(db.unchecked(statement))
-        wait(1s)
-      }
-    })
-  }
-}
 
 fn hold_the_pause(time: Duration) { hold("select pg_advisory_xact_lock(7)", time) }
 
@@ -1304,9 +1130,6 @@ fn platform_of(client: TestClient, number: Int) -> Text {
   client.get("/versions/1/trains/{number}").text_at("calls.0.platform")
 }
 
-// Keeps every version busy, as a long copy would.
-fn keep_busy(time: Duration) { hold("select 1 from timetable_version for update", time) }
-
 test "the later of two waiting saves is kept, though the saves before them timed out" {
   with_draft(ann => {
     // Each is the second at which it's sent, the train and its platform.
@@ -1458,21 +1281,6 @@ test "a write that's waiting for an edit isn't overtaken by a later edit, in any
       },
     )
   })
-}
-
-// Plays a second server, whose edit doesn't go through this one's queues. It takes `lock`, adds a
-// train to version 1 that's at YRK's platform 4 from 23:55 to 23:58, and commits after two seconds.
-fn add_train_on_another_server(number: Int, lock: Sql) {
-  with db.Pool = db.new_pool(), db.Db = test_db.of_scene() {
-    db.transaction_no_retry(tx => {
-      tx.execute(db.unchecked(lock))
-      tx.execute(db.unchecked("insert into train values (1, {number})"))
-      _ = tx.execute_and_count(
-        db.unchecked("insert into train_call values (1, {number}, 1, 'YRK', '4', '23:55', '23:58')")
-      )
-      wait(2s)
-    })
-  }
 }
 
 test "an edit waits for another server's edit to its version, and is judged by what that saved" {
