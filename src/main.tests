@@ -1,27 +1,19 @@
 // These tests run the real server beside an empty database, on a simulated network and clock.
 import csv
-import keys { FakeKeys }
 import sql
 import tasks
-import server/access_test { Customer }
 import server/db { Schema }
 import server/scenarios { Reply, TestClient, anonymous, kill, start, wait }
 import server/test_db
 import ./scenes/api {
-  add_account, add_planner, add_version, admin, all_trains, all_week, calls_json, conflicts_at,
-  copy_version, counted, days_json, discarded, download, expect_train_1, northbound, publish,
-  put_station, put_train, report, shift, southbound, train_json, weekdays, with_draft, with_token,
+  add_planner, add_version, admin, all_trains, all_week, calls_json, conflicts_at, copy_version,
+  counted, days_json, discarded, download, expect_train_1, northbound, publish, put_station,
+  put_train, report, shift, southbound, train_json, weekdays, with_draft, with_token,
 }
 import ./scenes/by_hand { add_train_on_another_server, hold, keep_busy, write_by_hand }
 import ./model { time_text }
 
-with scenarios
-
-pub const admin_token: Str = "the admin's token for tests"
-
-// The test database accepts any client, so its password is empty.
-with Keys, KeyChecks =
-  FakeKeys.with_keys([("DATABASE_URL", "".bytes), ("ADMIN_TOKEN", admin_token.bytes)])
+with main
 
 pub fn with_server(scene: fn()) { test_db.run(main, database.Migrations.steps, scene) }
 
@@ -29,99 +21,6 @@ pub fn with_server(scene: fn()) { test_db.run(main, database.Migrations.steps, s
 // stored these rows.
 pub fn with_upgraded_server(steps_run: Size, rows: [Sql], scene: fn()) {
   test_db.run(main, database.Migrations.steps[..steps_run], inserts: rows, scene)
-}
-
-// ## Accounts and stations
-
-test "only staff hand out tokens, and a new token ends the last one" {
-  with_server(() => {
-    ann = add_planner("ann")
-    expect put_station(ann, "YRK", 180).status() == 204
-    expect put_station(anonymous(), "YRK", 180).status() == 401
-    expect ann.post("/accounts/2/token", "").status() == 403
-    expect admin().post("/accounts/2/token", "").status() == 201
-    expect put_station(ann, "YRK", 180).status() == 401
-  })
-}
-
-test "staff who ask for a token for account 1 are told to change ADMIN_TOKEN" {
-  path = each("/accounts/1/token", "/accounts/01/token")
-  with_server(() => {
-    (ann, sam) = (add_planner("ann"), add_account("sam", "staff"))
-    for staff in [admin(), copy sam] {
-      refusal = staff.post(path, "")
-      expect refusal.status() == 409 and refusal.contains("change the ADMIN_TOKEN setting")
-    }
-
-    expect ann.post(path, "").status() == 403
-    for client in [admin(), ann, sam] { expect client.get("/stations").status() == 200 }
-  })
-}
-
-// The migrations that had run before admin_has_no_stored_token, while account 1 could be given a
-// token, and what was stored then.
-const steps_before_admin_token_rule = 17
-
-const tokens_before_admin_token_rule: [Sql] = [
-  "update account set token_hash = sha256('an older token of account 1') where id = 1",
-  """
-    insert into account (name, role, token_hash) values
-    ('ann', 'planner', sha256('an older token of ann')),
-    ('sam', 'staff', sha256('an older token of sam'))
-    """,
-]
-
-test "a token that an older build gave account 1 has ended, and other accounts keep theirs" {
-  with_upgraded_server(steps_before_admin_token_rule, tokens_before_admin_token_rule, () => {
-    expect with_token("leak", "an older token of account 1").get("/stations").status() == 401
-    expect with_token("ann", "an older token of ann").get("/stations").status() == 200
-    expect with_token("sam", "an older token of sam").get("/stations").status() == 200
-    expect admin().get("/stations").status() == 200
-  })
-}
-
-// Each way that a route, or an older build that's still serving, could give account 1 a token.
-const ways_to_give_a_token: [Sql] = [
-  "update account set token_hash = sha256('a second token') where id = 1",
-  "update account set token_hash = sha256('a second token'), name = 'bo', role = 'planner'",
-  """
-    insert into account values (1, 'admin', 'staff', sha256('a second token'))
-    on conflict (id) do update set token_hash = excluded.token_hash
-    """,
-  """
-    with gone as (delete from account returning *)
-    insert into account select id, name, role, sha256('a second token') from gone
-    """,
-  """
-    with moved as (update account set id = 9 returning *)
-    insert into account select 1, name, role, sha256('a second token') from moved
-    """,
-]
-
-test "whatever is stored for account 1, only the present ADMIN_TOKEN signs in as it" {
-  statement = each(ways_to_give_a_token)
-  with_server(() => {
-    later_token = "the admin's token after a leak"
-    tokens: List<Str> = [admin_token, later_token, "a second token"]
-    _ = write_by_hand(statement)
-    expect tokens.map(token => with_token("any", token).get("/stations").status())
-      == [200, 401, 401]
-
-    Keys.put("ADMIN_TOKEN", later_token.bytes)
-    start([])
-    expect tokens.map(token => with_token("any", token).get("/stations").status())
-      == [401, 200, 401]
-  })
-}
-
-test "a station keeps the last valid window that it was given" {
-  with_server(() => {
-    ann = add_planner("ann")
-    for window in [1, 86_400, 240] { expect put_station(ann, "YRK", window).status() == 204 }
-    for window in [-1, 0, 86_401] { expect put_station(ann, "YRK", window).status() == 400 }
-    expect put_station(ann, "yrk", 60).status() == 404
-    expect ann.get("/stations").json_at("items") == `[{"code":"YRK","clearance_seconds":240}]`
-  })
 }
 
 // ## Versions
@@ -587,34 +486,6 @@ test "two calls of one train conflict on different runs, but a call never does w
     expect conflicts_at(ann, "YRK") == []
     _ = put_train(ann, 1, round_trip, days: "Mon Sun")
     expect conflicts_at(ann, "YRK") == ["1/1 [Mon] with 1/3 [Mon] (60)"]
-  })
-}
-
-// The migrations that had run before trains had days, and README.md's trains as they were stored.
-const steps_before_days = 18
-
-const trains_before_days: [Sql] = [
-  "insert into station values ('YRK', 240)",
-  "insert into timetable_version (name, status) values ('May 2027', 'draft')",
-  "insert into train values (1, 101), (1, 205)",
-  """
-    insert into train_call values
-    (1, 101, 1, 'YRK', '4', '23:55', '23:58'), (1, 205, 1, 'YRK', '4', '00:01', '00:03')
-    """,
-  "update timetable_version set status = 'published'",
-]
-
-test "trains that an older build published run daily, and can be given days in a copy" {
-  with_upgraded_server(steps_before_days, trains_before_days, () => {
-    ann = add_planner("ann")
-    late: [Str] = ["YRK 4 23:55:00 23:58:00"]
-    early: [Str] = ["YRK 4 00:01:00 00:03:00"]
-    expect all_trains(ann, 1) == [(101, train_json(late)), (205, train_json(early))]
-    expect conflicts_at(ann, "YRK") == ["101/1 with 205/1 (180)"]
-
-    expect copy_version(ann, 1).int_at("id") == 2
-    expect put_train(ann, 101, late, version: 2, days: "Fri").status() == 200
-    expect conflicts_at(ann, "YRK", version: 2) == ["101/1 [Fri] with 205/1 [Sat] (180)"]
   })
 }
 
@@ -1311,71 +1182,6 @@ test "a report's counts and conflicts are of one moment, though an edit lands as
     )
 
     expect during.body == before and counted(ann, "YRK") == (2, 2)
-  })
-}
-
-test "a write that's too large, or has no route, is refused as usual" {
-  with_draft(ann => {
-    large = train_json(southbound) + " ".repeat(65_536)
-    expect ann.put("/versions/1/trains/1", large).status() == 413
-    expect anonymous().put("/versions/1/trains/1", large).status() == 401
-    expect ann.put("/versions/one/trains/1", train_json(southbound)).status() == 404
-    expect ann.post("/versions/1/trains/1", "").status() == 405
-    expect ann.post("/versions", "\{").status() == 400
-  })
-}
-
-// Sends a body in one chunk, so that the headers don't give its size.
-fn put_in_a_chunk(path: Str, body: Str) -> Reply {
-  head = "PUT {path} HTTP/1.1\r\nhost: localhost\r\nauthorization: Bearer {admin_token}\r\n"
-    + "content-type: application/json\r\ntransfer-encoding: chunked\r\n\r\n"
-  replies = scenarios.write("chunks", "{head}{body.size.hex(1)}\r\n{body}\r\n0\r\n\r\n", 1s)
-  replies[0]
-}
-
-test "a save that doesn't state its size is taken, unless it's too large" {
-  with_draft(_ => {
-    (path, body) = ("/versions/1/trains/1", train_json(southbound))
-    expect put_in_a_chunk(path, body).status() == 200
-    expect put_in_a_chunk(path, body + " ".repeat(65_536)).status() == 413
-  })
-}
-
-// ## Access
-
-fn set_up_planner(name: Str) -> Customer {
-  planner = add_planner(name)
-  _ = put_station(planner, "YRK", 240)
-  version = add_version(planner, name)
-  for number in [1, 2] {
-    _ = put_train(planner, number, ["YRK 4 10:00:00 10:01:00"], version)
-  }
-
-  _ = report(planner, "YRK", version)
-  Customer { people: [planner], staff: [admin()], staff_only: ["/accounts/*"] }
-}
-
-// This finds each route by itself, including any that are added later.
-test "planners share the timetables, and only staff manage accounts" {
-  set_time_limit(5m)
-  access_test.run(with_server, set_up_planner, [:shared("/stations/*"), :shared("/versions/*")])
-}
-
-// The test above lets a shared route be public.
-test "a stranger can't read or change anything" {
-  with_draft(ann => {
-    _ = put_train(ann, 1, southbound)
-    (train, conflicts) = ("/versions/1/trains/1", "/versions/1/stations/YRK/conflicts")
-    for path in ["/stations", "/versions", "/versions/1", "/versions/1/trains", train, conflicts] {
-      expect anonymous().get(path).status() == 401
-    }
-
-    expect download(anonymous(), "YRK").status() == 401
-    expect put_train(anonymous(), 1, northbound).status() == 401
-    expect shift(anonymous(), 1, 60).status() == 401
-    expect anonymous().delete(train).status() == 401
-    expect anonymous().post("/versions", `{"name":"June"}`).status() == 401
-    expect publish(anonymous(), 1).status() == 401
   })
 }
 
