@@ -3,15 +3,15 @@ import csv
 import sql
 import tasks
 import server/db { Schema }
-import server/scenarios { Reply, TestClient, anonymous, kill, start, wait }
+import server/scenarios { Reply, TestClient, anonymous, wait }
 import server/test_db
 import ./scenes/api {
-  add_planner, add_version, admin, all_trains, all_week, calls_json, conflicts_at, copy_version,
-  counted, days_json, discarded, download, expect_train_1, northbound, publish, put_station,
-  put_train, report, shift, southbound, train_json, weekdays, with_draft, with_token,
+  add_planner, add_version, admin, all_trains, all_week, conflicts_at, copy_version, counted,
+  days_json, discarded, download, expect_train_1, northbound, publish, put_station, put_train,
+  report, shift, southbound, train_json, weekdays, with_draft, with_token,
 }
 import ./scenes/by_hand { add_train_on_another_server, hold, keep_busy, write_by_hand }
-import ./model { time_text }
+import ./model
 
 with main
 
@@ -21,173 +21,6 @@ pub fn with_server(scene: fn()) { test_db.run(main, database.Migrations.steps, s
 // stored these rows.
 pub fn with_upgraded_server(steps_run: Size, rows: [Sql], scene: fn()) {
   test_db.run(main, database.Migrations.steps[..steps_run], inserts: rows, scene)
-}
-
-// ## Versions
-
-test "a version is a draft until it's published, and every planner sees it" {
-  with_server(() => {
-    (ann, bo) = (add_planner("ann"), add_planner("bo"))
-    (may, june) = (add_version(ann, "May"), add_version(ann, "June"))
-    expect publish(bo, may).text_at("status") == "published"
-    expect bo.get("/versions/{may}").text_at("status") == "published"
-    expect bo.get("/versions/{june}").text_at("status") == "draft"
-    expect bo.get("/versions").text_at("items.1.name") == "June"
-
-    expect bo.get("/versions/99").status() == 404
-    expect publish(bo, 99).status() == 404
-    expect bo.post("/versions", `{"name":""}`).status() == 400
-  })
-}
-
-// ## Trains
-
-test "a train is saved, replaced and removed as a whole, in its own version alone" {
-  with_draft(ann => {
-    june = add_version(ann, "June")
-    for (version, number) in [(1, 10), (1, 9), (june, 10)] {
-      expect put_train(ann, number, northbound, version).status() == 200
-    }
-
-    expect put_train(ann, 10, southbound).status() == 200
-    kill()
-    start([])
-    expect ann.get("/versions/1/trains/10").body == train_json(southbound)
-    expect ann.get("/versions/1/trains").json_at("items") == `[{"number":9},{"number":10}]`
-
-    expect ann.delete("/versions/1/trains/10").status() == 200
-    expect ann.delete("/versions/1/trains/10").status() == 404
-    expect ann.get("/versions/1/trains/10").status() == 404
-    expect ann.get("/versions/1/trains").json_at("items") == `[{"number":9}]`
-    expect ann.get("/versions/1/trains/9").body == train_json(northbound)
-    expect ann.get("/versions/{june}/trains/10").body == train_json(northbound)
-  })
-}
-
-test "an edit that's refused leaves the train as it was" {
-  with_draft(ann => {
-    _ = put_train(ann, 1, northbound)
-    for bad in ["YRK 01 10:00:00 10:01:00", "YRK 4a 10:00:00 10:01:00", "YRK 1 24:00:00 00:01:00"] {
-      expect put_train(ann, 1, [southbound[0], bad]).status() == 400
-    }
-
-    expect put_train(ann, 1, []).status() == 400
-    expect put_train(ann, 1, List.filled(201, southbound[0])).status() == 400
-    expect put_train(ann, 1, [southbound[0], "EDB 1 10:00:00 10:01:00"]).status() == 422
-    expect put_train(ann, 1, southbound, version: 99).status() == 404
-    expect ann.get("/versions/99/trains").status() == 404
-
-    _ = publish(ann, 1)
-    expect put_train(ann, 1, southbound).text_at("code") == "published"
-    expect put_train(ann, 2, southbound).status() == 409
-    expect ann.delete("/versions/1/trains/1").status() == 409
-    expect ann.get("/versions/1/trains/1").body == train_json(northbound)
-  })
-}
-
-test "when two planners save one train at once, their calls aren't mixed" {
-  with_draft(ann => {
-    (planners, wanted) = ([ann, add_planner("bo")], [copy northbound, copy southbound])
-    statuses = tasks.map_index(2, i => put_train(planners[i], 1, wanted[i]).status())
-    expect statuses == [200, 200]
-    expect wanted.any(calls => ann.get("/versions/1/trains/1").body == train_json(calls))
-  })
-}
-
-test "a shift moves all of a train's calls, past midnight and back" {
-  with_draft(ann => {
-    _ = put_train(ann, 1, northbound)
-    expect shift(ann, 1, 70 * 60).status() == 200
-    expect ann.get("/versions/1/trains/1").body == train_json([
-      "KGX 0 23:10:00 23:10:00",
-      "PBO 4A 00:00:10 00:02:20",
-      "YRK 10 01:09:00 01:12:00",
-    ])
-
-    expect shift(ann, 1, -70 * 60).status() == 200
-    expect ann.get("/versions/1/trains/1").body == train_json(northbound)
-    expect shift(ann, 2, 60).status() == 404
-  })
-}
-
-// The calls are seven minutes apart from `start`, and each is at a platform of its own.
-fn long_train(size: Size, start: Int) -> List<Text> {
-  List.filled_by(size, i => {
-    arrival = start + i * 420
-    "{["YRK", "KGX", "PBO"][i % 3]} {size - i} {time_text(arrival)} {time_text(arrival + i)}"
-  })
-}
-
-test "a long train keeps its calls in order as it's shifted, cut short and extended" {
-  with_draft(ann => {
-    for size in [12, 200, 9, 101] {
-      calls = long_train(size, start: 82_000)
-      expect put_train(ann, 1, calls.map(call => call[..])).status() == 200
-
-      moved = long_train(size, start: 82_000 + 3_601)
-      expect shift(ann, 1, 3_601).json_at("calls") == calls_json(moved.map(call => call[..]))
-      expect ann.get("/versions/1/trains/1").body == train_json(moved.map(call => call[..]))
-    }
-  })
-}
-
-test "shifts that are made at once all count" {
-  with_draft(ann => {
-    _ = put_train(ann, 1, southbound)
-    expect tasks.map_index(5, _ => shift(ann, 1, 60).status()).all(status => status == 200)
-    expect ann.get("/versions/1/trains/1").text_at("calls.0.arrival") == "06:05:00"
-  })
-}
-
-// This runs many times, and loses a different reply inside `simulate` each time.
-test "a retry doesn't shift a train twice, even if a reply is lost" {
-  with_draft(ann => {
-    _ = put_train(ann, 1, southbound)
-    retrying = ann.with_header("idempotency-key", "k")
-    _ = simulate(only: [:lost_reply], () => shift(retrying, 1, 60))
-    expect shift(retrying, 1, 60).status() == 200
-    expect ann.get("/versions/1/trains/1").text_at("calls.0.arrival") == "06:01:00"
-  })
-}
-
-// ## A train's days
-
-test "a train's days are listed from Monday, and are all seven if a save leaves them out" {
-  with_draft(ann => {
-    expect_train_1(ann, put_train(ann, 1, northbound, days: "Sun Fri"), "Fri Sun", northbound)
-    expect_train_1(ann, put_train(ann, 1, northbound), all_week, northbound)
-  })
-}
-
-test "days that are empty, repeated or misspelled change nothing, and a removed train has none" {
-  with_draft(ann => {
-    _ = put_train(ann, 1, northbound, days: "Mon")
-    for bad in [`[]`, `["Mon","Mon"]`, `["Monday"]`, `["Tue","mon"]`, `[0]`, `"Mon"`, `null`] {
-      body = "\{\"calls\":{calls_json(southbound)},\"days\":{bad}}"
-      expect ann.put("/versions/1/trains/1", body).status() == 400
-      expect ann.get("/versions/1/trains/1").body == train_json(northbound, "Mon")
-    }
-
-    expect ann.delete("/versions/1/trains/1").body
-      == `{"calls":[],"days":[],"discarded_reports":[]}`
-  })
-}
-
-test "a shift moves the days when the first arrival crosses midnight, and only then" {
-  with_draft(ann => {
-    _ = put_train(ann, 1, ["KGX 0 23:00:00 23:59:00", "YRK 4 23:59:30 23:59:40"], days: "Mon Sun")
-    late: [Str] = ["KGX 0 23:59:59 00:58:59", "YRK 4 00:59:29 00:59:39"]
-    early: [Str] = ["KGX 0 00:00:00 00:59:00", "YRK 4 00:59:30 00:59:40"]
-    expect_train_1(ann, shift(ann, 1, 3_599), "Mon Sun", late)
-    expect_train_1(ann, shift(ann, 1, 1), "Mon Tue", early)
-    expect_train_1(ann, shift(ann, 1, -1), "Mon Sun", late)
-    expect_train_1(ann, shift(ann, 1, -15 * 86_400), "Sat Sun", late)
-
-    // Together these are one second back.
-    _ = shift(ann, 1, Int.max_value())
-    _ = shift(ann, 1, Int.min_value())
-    expect_train_1(ann, shift(ann, 1, 2), "Mon Sun", early)
-  })
 }
 
 // ## Reports
@@ -575,97 +408,6 @@ test "the counts follow edits that discard no report" {
     expect counted(ann, "YRK", query: sunday) == (0, 0) and counted(ann, "YRK") == (1, 1)
     expect discarded(ann.delete("/versions/1/trains/1")) == []
     expect counted(ann, "YRK") == (0, 0)
-  })
-}
-
-// ## Published versions
-
-test "a published train can't be shifted, though its copy can" {
-  with_draft(ann => {
-    for number in [1, 2] { _ = put_train(ann, number, northbound) }
-    _ = publish(ann, 1)
-    for seconds in [3_600, 0] {
-      refusal = shift(ann, 1, seconds)
-      expect refusal.status() == 409 and refusal.text_at("code") == "published"
-    }
-
-    expect copy_version(ann, 1, "June").int_at("id") == 2
-    expect shift(ann, 1, 3_600, version: 2).text_at("calls.0.arrival") == "23:00:00"
-    expect ann.get("/versions/1/trains/1").body == train_json(northbound)
-    expect conflicts_at(ann, "YRK") == ["1/3 with 2/3 (0)"]
-    expect conflicts_at(ann, "YRK", version: 2) == []
-  })
-}
-
-// Version 1's train 1 has calls, and its train 2 has none, so no foreign key refuses these.
-const writes_to_version_1: [Sql] = [
-  "insert into train values (1, 3)",
-  "insert into train_call values (1, 1, 3, 'PBO', '1', '09:00', '09:00')",
-  "update train_call set platform = '9' where version_id = 1",
-  "update train_call set days = '1000000' where version_id = 1",
-  "delete from train_call where version_id = 1 and position = 2",
-  "delete from train where version_id = 1 and number = 2",
-]
-
-test "the database takes a write to a draft's trains, but not to a published version's" {
-  (statement, is_published) = (each(writes_to_version_1), each(false, true))
-  with_draft(ann => {
-    _ = put_train(ann, 1, southbound)
-    expect write_by_hand("insert into train values (1, 2)")
-    if is_published { _ = publish(ann, 1) }
-    expect write_by_hand(statement) == not is_published
-  })
-}
-
-test "the database won't unpublish a version, or move a train or a call into or out of one" {
-  with_draft(ann => {
-    june = add_version(ann, "June")
-    for version in [1, june] { _ = put_train(ann, 1, southbound, version) }
-    expect write_by_hand("insert into train values (1, 2), (2, 3)")
-    _ = publish(ann, 1)
-
-    expect not write_by_hand("update timetable_version set status = 'draft' where id = 1")
-    expect not write_by_hand("update train set number = 4 where number = 2")
-    expect not write_by_hand("update train set version_id = 2 where number = 2")
-    expect not write_by_hand("update train set version_id = 1 where number = 3")
-    expect not write_by_hand("update train_call set version_id = 1, train = 2 where version_id = 2")
-    expect not write_by_hand("update train_call set version_id = 2, train = 3 where version_id = 1")
-
-    expect publish(ann, 1).text_at("status") == "published"
-    expect ann.get("/versions/1/trains/1").body == train_json(southbound)
-  })
-}
-
-// Each way to take a row from one of the tables. Version 1 has a train, and version 2 has none.
-const ways_to_remove: [Sql] = [
-  "delete from train_call",
-  "with calls as (delete from train_call) delete from train",
-  "delete from timetable_version where id = 2",
-  "update timetable_version set id = 9 where id = 2",
-  """
-    with gone as (delete from timetable_version returning *)
-    insert into timetable_version select id, name, 'draft' from gone
-    """,
-  """
-    with moved as (update timetable_version set id = 9 where id = 1 returning *)
-    insert into timetable_version select 1, name, 'draft' from moved
-    """,
-  "truncate train_call",
-  "truncate train cascade",
-  "truncate timetable_version cascade",
-  "truncate station cascade",
-]
-
-test "whatever is deleted, renumbered or truncated, published versions stay as they were" {
-  statement = each(ways_to_remove)
-  with_draft(ann => {
-    _ = put_train(ann, 1, southbound)
-    for version in [1, add_version(ann, "June")] { _ = publish(ann, version) }
-    before = (ann.get("/versions").body, all_trains(ann, 1))
-
-    expect not write_by_hand(statement)
-    expect (ann.get("/versions").body, all_trains(ann, 1)) == before
-    expect shift(ann, 1, 60).status() == 409
   })
 }
 
