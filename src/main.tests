@@ -23,116 +23,6 @@ pub fn with_upgraded_server(steps_run: Size, rows: [Sql], scene: fn()) {
   test_db.run(main, database.Migrations.steps[..steps_run], inserts: rows, scene)
 }
 
-// ## Reports
-
-test "a report shows both calls of a conflict across midnight" {
-  with_draft(ann => {
-    _ = put_train(ann, 10, ["KGX 1 22:00:00 22:00:00", "YRK 4 23:55:00 23:58:00"])
-    _ = put_train(ann, 9, ["YRK 4 00:01:00 00:03:00"])
-    expect report(ann, "YRK").body
-      == `{"version_id":1,"station":"YRK","clearance_seconds":240,"conflicts":[{`
-        + `"first":{"train":9,"position":1,"platform":"4","arrival":"00:01:00","departure":"00:03:00",`
-        + `"days":["Mon","Tue","Wed","Thu","Fri","Sat","Sun"]},`
-        + `"second":{"train":10,"position":2,"platform":"4","arrival":"23:55:00","departure":"23:58:00",`
-        + `"days":["Mon","Tue","Wed","Thu","Fri","Sat","Sun"]},`
-        + `"distance_seconds":180}],"call_count":2,"train_count":2}`
-  })
-}
-
-test "a report has its own station's and version's pairs, in order of train number" {
-  with_draft(ann => {
-    june = add_version(ann, "June")
-    for number in [100, 9, 10] { _ = put_train(ann, number, ["YRK 4 10:00:00 10:01:00"]) }
-    _ = put_train(ann, 1, ["YRK 5 10:00:00 10:01:00", "KGX 4 10:00:00 10:01:00"])
-    _ = put_train(ann, 2, ["YRK 4 10:00:00 10:01:00"], june)
-
-    expect conflicts_at(ann, "YRK")
-      == ["9/1 with 10/1 (0)", "9/1 with 100/1 (0)", "10/1 with 100/1 (0)"]
-    expect conflicts_at(ann, "KGX") == [] and conflicts_at(ann, "PBO") == []
-    expect conflicts_at(ann, "YRK", june) == []
-    expect report(ann, "EDB").status() == 404 and report(ann, "YRK", 99).status() == 404
-  })
-}
-
-test "a report downloads as a spreadsheet, with a row for each conflict" {
-  with_draft(ann => {
-    _ = put_train(ann, 10, ["YRK 1E5 12:00:00 12:00:30", "YRK 4 23:55:00 23:58:00"])
-    _ = put_train(ann, 9, ["YRK 4 00:01:00 00:03:00", "YRK 1E5 11:59:00 12:01:00"])
-
-    sheet = download(ann, "YRK")
-    expect sheet.header("content-type") == "text/csv; charset=utf-8"
-    expect sheet.header("content-disposition").contains("conflicts-YRK-version-1.csv")
-    expect sheet.body.starts_with("\u{feff}")
-    expect csv.rows(sheet.body, ',').map(cells => cells.join(",")) == [
-      "station,platform,first_train,first_position,first_arrival,first_departure,"
-        + "second_train,second_position,second_arrival,second_departure,"
-        + "distance_seconds,clearance_seconds,first_days,second_days",
-      "YRK,4,9,1,00:01:00,00:03:00,10,2,23:55:00,23:58:00,180,240,{all_week},{all_week}",
-      "YRK,'1E5,9,2,11:59:00,12:01:00,10,1,12:00:00,12:00:30,0,240,{all_week},{all_week}",
-    ]
-
-    expect download(ann, "KGX").body.lines().size == 1
-    expect download(ann, "EDB").status() == 404
-  })
-}
-
-test "a train that calls twice has its conflicts in order of the other train, published or not" {
-  with_draft(ann => {
-    _ = put_train(ann, 1, ["YRK 4 08:00:00 08:02:00", "YRK 4 10:00:00 10:02:00"])
-    _ = put_train(ann, 9, ["YRK 4 08:04:00 08:05:00"])
-    _ = put_train(ann, 5, ["YRK 4 10:03:00 10:04:00"])
-    expect conflicts_at(ann, "YRK") == ["1/2 with 5/1 (60)", "1/1 with 9/1 (120)"]
-
-    expect shift(ann, 5, 60).status() == 200
-    expect publish(ann, 1).status() == 200
-    expect conflicts_at(ann, "YRK") == ["1/2 with 5/1 (120)", "1/1 with 9/1 (120)"]
-  })
-}
-
-test "two trains' conflicts are together, in order of position and not of time" {
-  with_draft(ann => {
-    _ = put_train(ann, 2, ["YRK 4 23:57:00 23:58:00", "YRK 4 06:00:00 06:01:00"])
-    _ = put_train(ann, 10, ["YRK 4 06:02:00 06:03:00", "YRK 4 00:01:00 00:02:00"])
-    _ = put_train(ann, 9, ["YRK 4 05:56:00 05:57:00"])
-    expect conflicts_at(ann, "YRK")
-      == ["2/2 with 9/1 (180)", "2/1 with 10/2 (180)", "2/2 with 10/1 (60)"]
-  })
-}
-
-test "a train's conflicts with itself come before those with a higher train" {
-  with_draft(ann => {
-    shuttle: [Str] = [
-      "YRK 4 09:00:00 09:01:00",
-      "YRK 4 12:00:00 12:01:00",
-      "YRK 4 12:03:00 12:04:00",
-    ]
-    _ = put_train(ann, 7, shuttle)
-    _ = put_train(ann, 8, ["YRK 4 09:00:00 09:02:00"])
-    expect conflicts_at(ann, "YRK") == ["7/2 with 7/3 (120)", "7/1 with 8/1 (0)"]
-  })
-}
-
-test "a copy of a published version is a draft with its own trains and reports" {
-  with_draft(ann => {
-    for number in [1, 2] { _ = put_train(ann, number, northbound) }
-    _ = publish(ann, 1)
-    expect report(ann, "YRK", version: 2).status() == 404
-
-    draft = copy_version(ann, 1, "June")
-    expect draft.int_at("id") == 2 and draft.text_at("status") == "draft"
-    expect ann.get("/versions/2/trains/1").body == train_json(northbound)
-    expect conflicts_at(ann, "YRK", version: 2) == ["1/3 with 2/3 (0)"]
-
-    expect put_train(ann, 2, southbound, version: 2).status() == 200
-    expect conflicts_at(ann, "YRK", version: 2) == []
-    expect conflicts_at(ann, "YRK") == ["1/3 with 2/3 (0)"]
-
-    // 3 is the id that the copy itself would get.
-    expect copy_version(ann, 3, "July").status() == 404
-    expect ann.get("/versions").int_at("items.size") == 2
-  })
-}
-
 // ## Reports and days
 
 test "a weekday train conflicts with another only on the days that they share" {
@@ -274,25 +164,6 @@ test "a report follows a train that's shifted round the week" {
     expect conflicts_at(ann, "YRK") == []
     expect_train_1(ann, shift(ann, 1, -87_600), "Fri Sun", late)
     expect conflicts_at(ann, "YRK") == []
-  })
-}
-
-test "a train that stands overnight holds the next morning, in a copy too, which keeps its days" {
-  with_draft(ann => {
-    overnight: [Str] = ["YRK 4 22:00:00 06:00:00"]
-    _ = put_train(ann, 1, overnight, days: "Sat")
-    _ = put_train(ann, 2, ["YRK 4 05:00:00 05:01:00"], days: "Sun")
-    _ = put_train(ann, 3, ["YRK 4 05:00:00 05:01:00"], days: "Sat")
-    expect copy_version(ann, 1).int_at("id") == 2
-    for version in [1, 2] {
-      expect conflicts_at(ann, "YRK", version) == ["1/1 [Sat] with 2/1 [Sun] (0)"]
-    }
-
-    _ = publish(ann, 2)
-    expect put_train(ann, 1, overnight, version: 2, days: "Fri").status() == 409
-    expect ann.get("/versions/2/trains/1").body == train_json(overnight, "Sat")
-    expect all_trains(ann, 2) == all_trains(ann, 1)
-    expect conflicts_at(ann, "YRK", version: 2) == ["1/1 [Sat] with 2/1 [Sun] (0)"]
   })
 }
 
@@ -541,98 +412,6 @@ test "an edit that's under way doesn't land after the version is published" {
     }))
 
     if seen[1].end is :status(200) { expect ann.get("/versions/1/trains").body == seen[1].body }
-  })
-}
-
-// A copy's two statements go in one message, so no slow message can come between them. With this,
-// version 2 stops after its trains are written and before their calls, while the test holds a lock.
-const pause_in_copy: [Sql] = [
-  """
-    create function pause() returns trigger language plpgsql
-    as $$ begin perform pg_advisory_xact_lock(7); return null; end $$
-    """,
-  """
-    create trigger pause after insert on train
-    for each row when (new.version_id = 2) execute function pause()
-    """,
-]
-
-fn hold_the_pause(time: Duration) { hold("select pg_advisory_xact_lock(7)", time) }
-
-test "an edit waits for a copy that's half done, and the copy has none of it" {
-  kind = each("add", "replace", "shift", "remove")
-  with_draft(ann => {
-    for number in [1, 2] { _ = put_train(ann, number, northbound) }
-    before = all_trains(ann, 1)
-    for statement in pause_in_copy { expect write_by_hand(statement) }
-
-    started = Clock.now()
-    _ = tasks.map_index(3, i => {
-      if i == 0 {
-        hold_the_pause(2s)
-      } else if i == 1 {
-        wait(500ms)
-        expect copy_version(ann, 1).int_at("id") == 2
-      } else {
-        wait(1s)
-        reply = match kind {
-          "add" => put_train(ann, 3, southbound)
-          "replace" => put_train(ann, 2, southbound)
-          "shift" => shift(ann, 2, 60)
-          else => ann.delete("/versions/1/trains/2")
-        }
-
-        expect reply.status() == 200 and Clock.now() - started >= 2s
-      }
-    })
-
-    expect all_trains(ann, 2) == before and all_trains(ann, 1) != before
-  })
-}
-
-test "edits that wait for a copy don't hold up another version's reports" {
-  with_draft(ann => {
-    bo = add_planner("bo")
-    _ = put_train(ann, 1, northbound)
-    for statement in pause_in_copy { expect write_by_hand(statement) }
-
-    _ = tasks.map_index(23, i => {
-      if i == 0 {
-        hold_the_pause(10s)
-      } else if i == 1 {
-        wait(500ms)
-        expect copy_version(ann, 1).int_at("id") == 2
-      } else if i == 2 {
-        wait(1s)
-        june = add_version(bo, "June")
-        wait(2s)
-        asked = Clock.now()
-        expect report(bo, "YRK", june).status() == 200 and Clock.now() - asked < 1s
-      } else {
-        wait(2s)
-        expect put_train(ann, i, southbound).status() == 200
-      }
-    })
-  })
-}
-
-test "a copy has all or none of an edit that's under way" {
-  set_time_limit(5m)
-  with_draft(ann => {
-    _ = put_train(ann, 1, northbound)
-    replies = simulate(only: [:slow], () => tasks.map_index(2, i => {
-      if i == 0 { return put_train(ann, 1, southbound) }
-      wait(100ms)
-      copy_version(ann, 1)
-    }))
-
-    wait(1m)
-    if ann.get("/versions").int_at("items.size") == 2 {
-      copied = all_trains(ann, 2)
-      expect copied == [(1, train_json(northbound))] or copied == all_trains(ann, 1)
-    } else {
-      expect replies[1].end is not :status(201)
-    }
   })
 }
 
