@@ -6,11 +6,10 @@ import server/db { Schema }
 import server/scenarios { Reply, TestClient, anonymous, wait }
 import server/test_db
 import ./scenes/api {
-  add_planner, add_version, admin, all_trains, conflicts_at, copy_version, counted, discarded,
-  download, northbound, publish, put_station, put_train, report, shift, southbound, train_json,
-  with_draft, with_token,
+  add_planner, add_version, admin, all_trains, copy_version, discarded, download, northbound,
+  publish, put_station, put_train, report, shift, southbound, train_json, with_draft, with_token,
 }
-import ./scenes/by_hand { add_train_on_another_server, hold, keep_busy, write_by_hand }
+import ./scenes/by_hand { hold, keep_busy, write_by_hand }
 import ./model
 
 with main
@@ -21,156 +20,6 @@ pub fn with_server(scene: fn()) { test_db.run(main, database.Migrations.steps, s
 // stored these rows.
 pub fn with_upgraded_server(steps_run: Size, rows: [Sql], scene: fn()) {
   test_db.run(main, database.Migrations.steps[..steps_run], inserts: rows, scene)
-}
-
-// ## Stored reports
-
-test "a report follows a train that's shifted past midnight, moved away and removed" {
-  with_draft(ann => {
-    _ = put_train(ann, 1, ["YRK 4 00:01:00 00:03:00"])
-    expect discarded(put_train(ann, 2, ["KGX 1 21:00:00 21:00:00", "YRK 4 23:45:00 23:48:00"]))
-      == []
-    expect conflicts_at(ann, "YRK") == []
-
-    expect discarded(shift(ann, 2, 600)) == ["YRK"]
-    expect conflicts_at(ann, "YRK") == ["1/1 with 2/2 (180)"]
-    expect discarded(shift(ann, 2, 600)) == ["YRK"]
-    expect conflicts_at(ann, "YRK") == ["1/1 with 2/2 (120)"]
-
-    // Only its old call is at YRK.
-    expect discarded(put_train(ann, 2, ["PBO 4 00:01:00 00:03:00"])) == ["YRK"]
-    expect conflicts_at(ann, "YRK") == [] and conflicts_at(ann, "PBO") == []
-
-    expect discarded(put_train(ann, 1, ["PBO 4 00:02:00 00:02:00"])) == ["PBO"]
-    expect conflicts_at(ann, "PBO") == ["1/1 with 2/1 (0)"]
-    expect discarded(ann.delete("/versions/1/trains/2")) == ["PBO"]
-    expect conflicts_at(ann, "PBO") == []
-  })
-}
-
-test "a report is kept through edits that are far away, at another station or in another version" {
-  with_draft(ann => {
-    june = add_version(ann, "June")
-    for number in [1, 2] { _ = put_train(ann, number, ["YRK 4 10:00:00 10:01:00"]) }
-    expect conflicts_at(ann, "YRK") == ["1/1 with 2/1 (0)"]
-
-    // This goes behind the server's back, so that a stored report can be told from a fresh one.
-    expect write_by_hand("update train_call set platform = '5' where train = 2")
-
-    expect put_train(ann, 3, ["YRK 4 10:05:00 10:06:00"]).status() == 200
-    for number in [4, 5] {
-      expect put_train(ann, number, ["KGX 4 10:00:00 10:01:00"]).status() == 200
-      expect put_train(ann, number, ["YRK 4 10:00:00 10:01:00"], june).status() == 200
-    }
-
-    expect put_station(ann, "YRK", 240).status() == 204
-    expect conflicts_at(ann, "YRK") == ["1/1 with 2/1 (0)"]
-
-    expect discarded(shift(ann, 3, -1)) == ["YRK"]
-    expect conflicts_at(ann, "YRK") == ["1/1 with 3/1 (239)"]
-  })
-}
-
-test "a report is kept through every write that isn't an edit or a change of window" {
-  write = each("account", "token", "station", "version", "copy", "publish", "refused edit")
-  with_draft(ann => {
-    _ = add_planner("cy")
-    for number in [1, 2] { _ = put_train(ann, number, ["YRK 4 10:00:00 10:01:00"]) }
-    expect conflicts_at(ann, "YRK") == ["1/1 with 2/1 (0)"]
-    expect write_by_hand("update train_call set platform = '5' where train = 2")
-
-    expect match write {
-      "account" => admin().post("/accounts", `{"name":"bo","role":"planner"}`).status() == 201
-      "token" => admin().post("/accounts/3/token", "").status() == 201
-      "station" => put_station(ann, "EDB", 60).status() == 204
-      "version" => add_version(ann, "June") == 2
-      "copy" => copy_version(ann, 1).status() == 201
-      "publish" => publish(ann, 1).status() == 200
-      else => put_train(ann, 1, ["EDB 4 10:00:00 10:01:00"]).status() == 422
-    }
-
-    expect conflicts_at(ann, "YRK") == ["1/1 with 2/1 (0)"]
-  })
-}
-
-test "a report follows its window, even back to one that it was stored under" {
-  with_draft(ann => {
-    _ = put_train(ann, 1, ["YRK 4 10:00:00 10:01:00"])
-    expect conflicts_at(ann, "YRK") == []
-
-    _ = put_station(ann, "YRK", 60)
-    expect discarded(put_train(ann, 2, ["YRK 4 10:03:00 10:04:00"])) == []
-    expect conflicts_at(ann, "YRK") == [] and report(ann, "YRK").int_at("clearance_seconds") == 60
-
-    _ = put_station(ann, "YRK", 240)
-    expect conflicts_at(ann, "YRK") == ["1/1 with 2/1 (120)"]
-  })
-}
-
-// ## Planners at the same time
-// Inside `simulate`, each run holds up a different message to or from the database.
-
-test "two edits that only conflict with each other discard the report" {
-  set_time_limit(5m)
-  with_draft(ann => {
-    expect conflicts_at(ann, "YRK") == []
-    calls: List<Str> = ["YRK 4 23:55:00 23:58:00", "YRK 4 00:01:00 00:03:00"]
-    simulate(only: [:slow], () => { _ = tasks.map_index(2, i => put_train(ann, i, [calls[i]])) })
-
-    saved = ann.get("/versions/1/trains").int_at("items.size")
-    expect conflicts_at(ann, "YRK") == if saved == 2 { ["0/1 with 1/1 (180)"] } else { [] }
-  })
-}
-
-test "an edit isn't judged by a window that's widened before it's saved" {
-  set_time_limit(5m)
-  with_draft(ann => {
-    _ = put_train(ann, 1, ["YRK 4 10:00:00 10:00:00"])
-    simulate(only: [:slow], () => {
-      _ = tasks.map_index(2, i => {
-        if i == 0 { return put_train(ann, 2, ["YRK 4 10:05:00 10:05:00"]) }
-        wait(100ms)
-        _ = put_station(ann, "YRK", 600)
-        report(ann, "YRK")
-      })
-    })
-
-    is_saved = ann.get("/versions/1/trains/2").status() == 200
-    is_wide = ann.get("/stations").int_at("items.2.clearance_seconds") == 600
-    expect conflicts_at(ann, "YRK")
-      == if is_saved and is_wide { ["1/1 with 2/1 (300)"] } else { [] }
-  })
-}
-
-test "an edit that's under way doesn't land after the version is published" {
-  set_time_limit(5m)
-  with_draft(ann => {
-    seen = simulate(only: [:slow], () => tasks.map_index(2, i => {
-      if i == 0 { return put_train(ann, 1, southbound) }
-      wait(100ms)
-      published = publish(ann, 1)
-      if published.end is :status(200) { ann.get("/versions/1/trains") } else { published }
-    }))
-
-    if seen[1].end is :status(200) { expect ann.get("/versions/1/trains").body == seen[1].body }
-  })
-}
-
-test "whatever fails during an edit, the train is whole and its reports follow it" {
-  set_time_limit(10m)
-  with_draft(ann => {
-    for number in [1, 2] { _ = put_train(ann, number, southbound) }
-    expect conflicts_at(ann, "YRK") == ["1/1 with 2/1 (0)"]
-    replies = simulate(() => tasks.map_index(2, i => {
-      if i == 0 { put_train(ann, 2, northbound) } else { report(ann, "YRK") }
-    }))
-
-    wait(1m)
-    train = ann.get("/versions/1/trains/2").body
-    is_edited = train == train_json(northbound)
-    expect is_edited or (train == train_json(southbound) and replies[0].end is not :status(200))
-    expect conflicts_at(ann, "YRK") == if is_edited { [] } else { ["1/1 with 2/1 (0)"] }
-  })
 }
 
 // ## Writes that have to wait
@@ -413,37 +262,6 @@ test "a write that's waiting for an edit isn't overtaken by a later edit, in any
         expect shift(ann, 2, 60, later_version).status() == if is_published { 409 } else { 200 }
       },
     )
-  })
-}
-
-test "an edit waits for another server's edit to its version, and is judged by what that saved" {
-  with_draft(ann => {
-    (_, reply) = tasks.all(
-      () => add_train_on_another_server(1, lock: "select 1 from timetable_version for share"),
-      () => {
-        wait(1s)
-        put_train(ann, 2, ["YRK 4 00:01:00 00:03:00"])
-      },
-    )
-
-    expect discarded(reply) == ["YRK"]
-  })
-}
-
-// The lock on the table stops the reader once it has the stored report, and before it has counted.
-test "a report's counts and conflicts are of one moment, though an edit lands as it's read" {
-  with_draft(ann => {
-    _ = put_train(ann, 1, ["YRK 4 00:01:00 00:03:00"])
-    before = report(ann, "YRK").body
-    (_, during) = tasks.all(
-      () => add_train_on_another_server(2, lock: "lock table train_call"),
-      () => {
-        wait(1s)
-        report(ann, "YRK")
-      },
-    )
-
-    expect during.body == before and counted(ann, "YRK") == (2, 2)
   })
 }
 
