@@ -6,7 +6,7 @@ import ./api {
   add_planner, add_version, all_week, calls_json, expect_train_1, northbound, publish, put_train,
   shift, southbound, train_json, with_draft,
 }
-import ../model { time_text }
+import ./model { time_text }
 
 with main
 

@@ -1,5 +1,5 @@
-// A plain model of the register, for main.tests to compare the server with. It's written from the
-// spec, and shares no code with the server.
+// A plain model of the register, for against_model.tests to compare the server with. It's written
+// from the spec, and shares no code with the server.
 
 const day = 86_400
 const week = 7 * day
