@@ -1,4 +1,5 @@
-// Signing in, and who may use each route.
+// Accounts, signing in, and who may use each route.
+import json
 import sql
 import server/access_test { Customer }
 import server/scenarios { anonymous, start }
@@ -11,6 +12,21 @@ import ./by_hand { write_by_hand }
 
 with main
 
+// ## Accounts
+
+test "an account has a name of up to 100 characters, and one of the two roles" {
+  with_server(() => {
+    for (length, role, status) in [
+      (100, "planner", 201),
+      (101, "planner", 400),
+      (3, "driver", 400),
+    ] {
+      body = json.object().text("name", "é".repeat(length)).text("role", role).finish()
+      expect admin().post("/accounts", body).status() == status
+    }
+  })
+}
+
 // ## Tokens
 
 test "only staff hand out tokens, and a new token ends the last one" {
@@ -21,6 +37,12 @@ test "only staff hand out tokens, and a new token ends the last one" {
     expect ann.post("/accounts/2/token", "").status() == 403
     expect admin().post("/accounts/2/token", "").status() == 201
     expect put_station(ann, "YRK", 180).status() == 401
+  })
+}
+
+test "there's no token for an account that doesn't exist" {
+  with_server(() => {
+    expect admin().post("/accounts/99/token", "").status() == 404
   })
 }
 

@@ -51,6 +51,16 @@ test "a train that stands overnight holds the next morning, in a copy too, which
   })
 }
 
+test "a copy that's retried is made once, and its key can't be used for another" {
+  with_draft(ann => {
+    retrying = ann.with_header("idempotency-key", "k")
+    (first, again) = (copy_version(retrying, 1, "June"), copy_version(retrying, 1, "June"))
+    expect first.status() == 201 and again.status() == 201 and again.body == first.body
+    expect copy_version(retrying, 1, "July").status() == 409
+    expect ann.get("/versions").int_at("items.size") == 2
+  })
+}
+
 test "a copy has all or none of an edit that's under way" {
   set_time_limit(5m)
   with_draft(ann => {

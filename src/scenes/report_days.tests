@@ -119,6 +119,18 @@ test "a day's report is named for it, and anything but one day is refused" {
   })
 }
 
+test "a parameter that the report doesn't have is ignored, so ?days= gives the week's" {
+  with_draft(ann => {
+    _ = put_train(ann, 1, ["YRK 4 08:00:00 08:02:00"], days: "Mon")
+    _ = put_train(ann, 2, ["YRK 4 08:03:00 08:04:00"], days: "Mon")
+    expect conflicts_at(ann, "YRK", query: "?day=Sat") == []
+    expect conflicts_at(ann, "YRK", query: "?days=Sat") == ["1/1 [Mon] with 2/1 [Mon] (60)"]
+
+    misspelled = report(ann, "YRK", query: "?days=Sat").body
+    expect misspelled == report(ann, "YRK").body and not misspelled.contains(`"day":`)
+  })
+}
+
 test "a time at another station can move a call to another day" {
   with_draft(ann => {
     _ = put_station(ann, "DON", 240)

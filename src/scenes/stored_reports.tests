@@ -31,6 +31,19 @@ test "a report follows a train that's shifted past midnight, moved away and remo
   })
 }
 
+test "a shift by 0 seconds discards the report, which is then as it was" {
+  with_draft(ann => {
+    _ = put_train(ann, 1, ["YRK 4 08:00:00 08:02:00"])
+    _ = put_train(ann, 2, ["YRK 4 08:03:00 08:04:00"])
+    expect conflicts_at(ann, "YRK") == ["1/1 with 2/1 (60)"]
+    before = report(ann, "YRK").body
+
+    shifted = shift(ann, 2, 0)
+    expect shifted.status() == 200 and discarded(shifted) == ["YRK"]
+    expect report(ann, "YRK").body == before
+  })
+}
+
 test "a report is kept through edits that are far away, at another station or in another version" {
   with_draft(ann => {
     june = add_version(ann, "June")

@@ -3,8 +3,8 @@ import tasks
 import server/scenarios { kill, start }
 import ../main
 import ./api {
-  add_planner, add_version, all_week, calls_json, expect_train_1, northbound, publish, put_train,
-  shift, southbound, train_json, with_draft,
+  add_planner, add_version, all_week, calls_json, conflicts_at, expect_train_1, northbound, publish,
+  put_train, shift, southbound, train_json, with_draft,
 }
 import ./model { time_text }
 
@@ -52,6 +52,45 @@ test "an edit that's refused leaves the train as it was" {
     expect put_train(ann, 2, southbound).status() == 409
     expect ann.delete("/versions/1/trains/1").status() == 409
     expect ann.get("/versions/1/trains/1").body == train_json(northbound)
+  })
+}
+
+test "a train's number is from 0 to 999999999" {
+  with_draft(ann => {
+    for (number, status) in [(0, 200), (999_999_999, 200), (1_000_000_000, 404), (-1, 404)] {
+      expect put_train(ann, number, ["YRK 4 08:00:00 08:02:00"]).status() == status
+    }
+
+    expect conflicts_at(ann, "YRK") == ["0/1 with 999999999/1 (0)"]
+  })
+}
+
+test "a platform has 1 to 16 characters, and may begin with 0 unless a digit follows" {
+  with_draft(ann => {
+    longest = "P".repeat(16)
+    saves: List<(Text, Int)> = [
+      ("0A", 200),
+      (longest, 200),
+      ("00", 400),
+      ("{longest}P", 400),
+      ("", 400),
+    ]
+    for (platform, status) in saves {
+      expect put_train(ann, 1, ["YRK {platform} 08:00:00 08:02:00"]).status() == status
+    }
+
+    expect ann.get("/versions/1/trains/1").body == train_json(["YRK {longest} 08:00:00 08:02:00"])
+  })
+}
+
+test "trains are listed by number, a page at a time" {
+  with_draft(ann => {
+    for number in [100, 9, 10] { _ = put_train(ann, number, ["YRK 4 08:00:00 08:02:00"]) }
+    first = ann.get("/versions/1/trains?limit=2")
+    expect first.json_at("items") == `[{"number":9},{"number":10}]`
+
+    last = ann.get("/versions/1/trains?limit=2&after={first.text_at("next")}")
+    expect last.body == `{"items":[{"number":100}]}`
   })
 }
 

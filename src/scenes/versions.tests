@@ -1,4 +1,5 @@
 // Adding and publishing versions, and how a published one is kept as it is.
+import json
 import sql
 import ../main { with_server }
 import ./api {
@@ -21,6 +22,15 @@ test "a version is a draft until it's published, and every planner sees it" {
     expect bo.get("/versions/99").status() == 404
     expect publish(bo, 99).status() == 404
     expect bo.post("/versions", `{"name":""}`).status() == 400
+  })
+}
+
+test "a version's name may have 200 characters, however many bytes they take" {
+  with_draft(ann => {
+    for (length, status) in [(200, 201), (201, 400)] {
+      body = json.object().text("name", "é".repeat(length)).finish()
+      expect ann.post("/versions", body).status() == status
+    }
   })
 }
 
