@@ -9,6 +9,7 @@ import server/verbs { Verbs }
 import ./counts { Counts }
 import ./entries { Side }
 import ./reports { Report }
+import ./station_calls
 import ./timetable { StationCode }
 import ./versions
 import ./week { Day }
@@ -42,7 +43,7 @@ fn show_report(
 ) -> CountedReport {
   CountedReport {
     report: Flat(find_report(edit tx, id, code, wanted)),
-    counts: Flat(reports.count(edit tx, id, code, wanted.day)),
+    counts: Flat(station_calls.count(edit tx, id, code, wanted.day)),
   }
 }
 

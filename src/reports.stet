@@ -3,17 +3,15 @@ import error
 import json { Json }
 import server/cached
 import server/db { Tx }
-import ./access
 import ./conflicts { Conflict }
-import ./counts { Counts }
 import ./entries { Entry }
 import ./eras
+import ./station_calls
 import ./stations { Station }
 import ./timetable { StationCall, StationCode, TrainNumber, WeeklyCall, Window }
 import ./week { Day }
 
-// These bound a report's time and its size, which both grow with the square of the calls.
-const max_station_calls = 5_000
+// This bounds a report's size, which grows with the square of the calls.
 const max_conflicts = 50_000
 
 pub data Report is Json {
@@ -27,13 +25,6 @@ pub data Report is Json {
 // A day's report is taken from the whole week's, which is the only one that's stored.
 pub fn Report.on_day(take self, day: Day) -> Report {
   Report { ..self, day, conflicts: entries.on_day(@conflicts, day) }
-}
-
-fn calls_at(edit tx: Tx, version_id: Int, station: StationCode) -> List<StationCall> {
-  tx.all<StationCall>("""
-    select train, position, platform, arrival, departure, days
-    from {access.calls_at(version_id, station)} order by train, position
-    """)
 }
 
 // A report with too many conflicts is refused, since one that was cut short could pass for whole.
@@ -63,7 +54,7 @@ ReportOf is cached.Question<Text> {
   fn answer(self, _owner: Text, edit tx: Tx) -> Report {
     // It's the report of this version's calls at this station, under this station's window.
     claim if succeeds {
-      any calls_at(_, version_id, code) returned calls {
+      any station_calls.load(_, version_id, code) returned calls {
         version_id == @version_id
           and code == @station
           and result.version_id == @version_id
@@ -83,7 +74,7 @@ ReportOf is cached.Question<Text> {
     }
 
     window = stations.find(edit tx, @station).clearance_seconds
-    found = all_conflicts(calls_at(edit tx, @version_id, @station), window)
+    found = all_conflicts(station_calls.load(edit tx, @version_id, @station), window)
     Report {
       version_id: @version_id,
       station: @station,
@@ -106,18 +97,6 @@ pub fn get(edit tx: Tx, version_id: Int, station: StationCode) -> Report {
   cached.get(edit tx, owner_of(version_id, station), ReportOf { version_id, station, era })
 }
 
-// The counts aren't stored with the report, since they change with edits that don't discard it.
-pub fn count(edit tx: Tx, version_id: Int, station: StationCode, day: Day?) -> Counts {
-  // They're of this version's calls at this station, as this transaction sees them.
-  claim if succeeds {
-    any calls_at(_, version, code) returned calls {
-      version == version_id and code == station and result == counts.of(calls, day)
-    }
-  }
-
-  counts.of(calls_at(edit tx, version_id, station), day)
-}
-
 // Follows an edit that has just been saved, at one of the train's old or new stations. `before` is
 // all of the train's old calls. Returns true if it discarded the station's report, and fails if the
 // station is now over its quota.
@@ -132,7 +111,7 @@ pub fn follow_edit(
   before: [WeeklyCall],
 ) -> Bool {
   claim if succeeds {
-    any calls_at(_, version, code) returned calls {
+    any station_calls.load(_, version, code) returned calls {
       version == version_id
         and code == station.code
         and result == edit_discards(station, train, before, calls)
@@ -145,13 +124,8 @@ pub fn follow_edit(
     }
   }
 
-  calls = calls_at(edit tx, version_id, station.code)
-  if calls.size > max_station_calls {
-    fail error.conflict(
-      "A version may have at most {max_station_calls} calls at one station.",
-      code: "station_full",
-    )
-  }
+  calls = station_calls.load(edit tx, version_id, station.code)
+  station_calls.check_limit(calls)
 
   is_discarded = edit_discards(station, train, before, calls)
   if is_discarded {
