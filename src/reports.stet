@@ -4,6 +4,7 @@ import json { Json }
 import server/cached
 import server/db { Tx }
 import ./conflicts { Conflict }
+import ./discards
 import ./entries { Entry }
 import ./eras
 import ./station_calls
@@ -12,7 +13,7 @@ import ./timetable { StationCall, StationCode, TrainNumber, WeeklyCall, Window }
 import ./week { Day }
 
 // This bounds a report's size, which grows with the square of the calls.
-const max_conflicts = 50_000
+pub const max_conflicts = 50_000
 
 pub data Report is Json {
   version_id: Int,
@@ -28,7 +29,7 @@ pub fn Report.on_day(take self, day: Day) -> Report {
 }
 
 // A report with too many conflicts is refused, since one that was cut short could pass for whole.
-fn all_conflicts(calls: [StationCall], window: Window) -> List<Conflict> {
+pub fn all_conflicts(calls: [StationCall], window: Window) -> List<Conflict> {
   require conflicts.are_sorted(calls)
   claim if succeeds { conflicts.is_report(calls, window, result) }
   claim fails == (conflicts.find(calls, window, 50_001).size == 50_001)
@@ -114,7 +115,7 @@ pub fn follow_edit(
     any station_calls.load(_, version, code) returned calls {
       version == version_id
         and code == station.code
-        and result == edit_discards(station, train, before, calls)
+        and result == discards.is_due(station, train, before, calls)
     }
   }
 
@@ -127,7 +128,7 @@ pub fn follow_edit(
   calls = station_calls.load(edit tx, version_id, station.code)
   station_calls.check_limit(calls)
 
-  is_discarded = edit_discards(station, train, before, calls)
+  is_discarded = discards.is_due(station, train, before, calls)
   if is_discarded {
     cached.forget<ReportOf, Text>(edit tx, owner_of(version_id, station.code))
   }
@@ -135,88 +136,5 @@ pub fn follow_edit(
   is_discarded
 }
 
-// `before` is all of the train's old calls, and `calls` is all of the station's after the edit.
-fn edit_discards(
-  station: Station,
-  train: TrainNumber,
-  before: [WeeklyCall],
-  calls: [StationCall],
-) -> Bool {
-  conflicts.must_discard(
-    station.clearance_seconds,
-    others: calls.filter(call => call.train != train),
-    before: timetable.calls_at(station.code, train, before),
-    after: calls.filter(call => call.train == train),
-  )
-}
-
 // For a change of window. That's rare, so it isn't worth finding just that station's reports.
 pub fn discard_all(edit tx: Tx) { cached.forget_everyones<ReportOf, Text>(edit tx) }
-
-// ## What an edit does to a station's report
-
-// The station had `old_calls` while the train had `before`. Then that train alone was edited, in
-// any way, which left the station with `new_calls`.
-spec fn is_edit_of(
-  station: StationCode,
-  train: TrainNumber,
-  before: [WeeklyCall],
-  old_calls: [StationCall],
-  new_calls: [StationCall],
-) -> Bool {
-  every call: StationCall {
-    old_calls.has(call)
-      == if call.train == train {
-        timetable.is_call_at(station, train, before, call)
-      } else {
-        new_calls.has(call)
-      }
-  }
-}
-
-spec fn is_near_a_call(window: Window, train: TrainNumber, calls: [StationCall]) -> Bool {
-  any own in calls, other in calls {
-    own.train == train and other != own and conflicts.distance_by_time_of_day(own, other) < window
-  }
-}
-
-// An edit discards a report exactly when an old or a new call is within the window of another.
-pub proof fn only_a_nearby_call_discards(
-  station: Station,
-  train: TrainNumber,
-  before: [WeeklyCall],
-  old_calls: [StationCall],
-  new_calls: [StationCall],
-) {
-  require is_edit_of(station.code, train, before, old_calls, new_calls)
-
-  spec window = station.clearance_seconds
-  claim edit_discards(station, train, before, new_calls)
-    == (is_near_a_call(window, train, old_calls) or is_near_a_call(window, train, new_calls))
-}
-
-// The harm to rule out: a planner reads a stored report that an edit has made wrong.
-pub proof fn a_kept_report_is_still_right(
-  station: Station,
-  train: TrainNumber,
-  before: [WeeklyCall],
-  old_calls: [StationCall],
-  new_calls: [StationCall],
-  stored: List<Conflict>,
-) {
-  require conflicts.are_sorted(old_calls), conflicts.are_sorted(new_calls)
-  require is_edit_of(station.code, train, before, old_calls, new_calls)
-  require all_conflicts(old_calls, station.clearance_seconds) returns found and found == stored
-  require not edit_discards(station, train, before, new_calls)
-  claim all_conflicts(new_calls, station.clearance_seconds) == stored
-
-  conflicts.a_kept_report_equals_a_fresh_one(
-    station.clearance_seconds,
-    max_conflicts + 1,
-    new_calls.filter(call => call.train != train),
-    timetable.calls_at(station.code, train, before),
-    new_calls.filter(call => call.train == train),
-    old_calls,
-    new_calls,
-  )
-}

@@ -17,10 +17,10 @@ fn at_york(train: TrainNumber, calls: [WeeklyCall]) -> List<StationCall> {
 
 test "a train's old call counts only at its own station" {
   others = at_york(1, [call("YRK", 10)])
-  expect edit_discards(york, 2, [call("KGX", 0), call("YRK", 86_390)], others)
-  expect not edit_discards(york, 2, [call("KGX", 0), call("YRK", 5_000)], others)
+  expect is_due(york, 2, [call("KGX", 0), call("YRK", 86_390)], others)
+  expect not is_due(york, 2, [call("KGX", 0), call("YRK", 5_000)], others)
 }
 
 test "a train's new call isn't near its own old one, which was never there with it" {
-  expect not edit_discards(york, 2, [call("YRK", 10)], at_york(2, [call("YRK", 20)]))
+  expect not is_due(york, 2, [call("YRK", 10)], at_york(2, [call("YRK", 20)]))
 }
