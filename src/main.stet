@@ -12,8 +12,8 @@ import ./access { Role }
 import ./accounts
 import ./database
 import ./report_routes
-import ./reports
 import ./stations
+import ./stored_reports
 import ./train_edits
 import ./trains
 import ./versions
@@ -37,7 +37,7 @@ claim before train_edits.save(_, version_id, _, _) inside db.change {
 }
 
 // An edit is only judged by a window that this transaction has locked.
-claim before reports.follow_edit(_, _, station, _, _) inside db.change {
+claim before stored_reports.follow_edit(_, _, station, _, _, _) inside db.change {
   any stations.lock(_, _) returned locked { locked.has(station) }
 }
 

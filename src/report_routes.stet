@@ -10,6 +10,7 @@ import ./counts { Counts }
 import ./entries { Side }
 import ./reports { Report }
 import ./station_calls
+import ./stored_reports
 import ./timetable { StationCode }
 import ./versions
 import ./week { Day }
@@ -28,7 +29,7 @@ Wanted is http.Query { null_is_none = false }
 
 fn find_report(edit tx: Tx, id: Int, code: StationCode, wanted: Wanted) -> Report {
   versions.check_exists(edit tx, id)
-  report = reports.get(edit tx, id, code)
+  report = stored_reports.get(edit tx, id, code)
   if wanted.day is some(day) { report.on_day(day) } else { report }
 }
 

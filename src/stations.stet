@@ -7,7 +7,7 @@ import server/http { SignedIn }
 import server/owned
 import server/verbs { Verbs }
 import ./access
-import ./reports
+import ./stored_reports
 import ./timetable { StationCode, Window }
 
 pub fn add_routes(edit router: http.Router<Text>) {
@@ -30,7 +30,7 @@ const windows_lock: Sql = "hashtextextended(current_schema() || '.windows', 0)"
 
 fn put_station(_: SignedIn<Text>, edit tx: Tx, code: StationCode, wanted: Clearance) {
   claim if succeeds {
-    (change_window(_, _, _) returned true) == (reports.discard_all(_) called)
+    (change_window(_, _, _) returned true) == (stored_reports.discard_all(_) called)
   }
 
   tx.execute("select pg_advisory_xact_lock({windows_lock})")
@@ -40,7 +40,7 @@ fn put_station(_: SignedIn<Text>, edit tx: Tx, code: StationCode, wanted: Cleara
     insert into {access.writable_stations()} (code, clearance_seconds)
     values ({code}, {wanted.clearance_seconds}) on conflict (code) do nothing
     """)
-  if change_window(edit tx, code, wanted.clearance_seconds) { reports.discard_all(edit tx) }
+  if change_window(edit tx, code, wanted.clearance_seconds) { stored_reports.discard_all(edit tx) }
 }
 
 // Returns false if the station had that window already.

@@ -6,8 +6,9 @@ import sql { Row }
 import server/db { Db, Tx }
 import server/db_group
 import server/row_ids
-import ./reports
+import ./station_calls
 import ./stations
+import ./stored_reports
 import ./timetable { Call, Schedule, StationCode, TrainNumber, WeeklyCall }
 import ./versions
 import ./week { Day }
@@ -100,7 +101,7 @@ pub fn apply(
   change: pure fn(Schedule?) -> Schedule? fails error.Error,
 ) -> Edited {
   // It saves this train and no other, and the reply has what was saved.
-  claim never uses Db.write except [save, stations.lock, reports.follow_edit]
+  claim never uses Db.write except [save, stations.lock, stored_reports.follow_edit]
   claim before save(_, version, train, _) { version == version_id and train == number }
   claim if succeeds {
     any save(_, _, _, _) returned saved {
@@ -154,7 +155,8 @@ fn save(
   Saved { before, after: stored.calls_in_order() }
 }
 
-// Returns the stations whose reports were discarded.
+// Holds each of the train's old and new stations to its limit of calls, and has its stored report
+// follow the edit. Returns the stations whose reports were discarded.
 fn follow_at_stations(
   edit tx: Tx,
   version_id: Int,
@@ -164,20 +166,29 @@ fn follow_at_stations(
   // No station is left out, even one that the train has left.
   claim if succeeds {
     every weekly in saved.before + saved.after {
-      any reports.follow_edit(_, _, station, _, _) returned _ {
+      any stored_reports.follow_edit(_, _, station, _, _, _) returned _ {
         station.code == weekly.call.station
       }
     }
   }
 
-  claim before reports.follow_edit(_, version, _, train, calls) {
-    version == version_id and train == number and calls == saved.before
+  claim before stored_reports.follow_edit(_, version, _, train, old_calls, _) {
+    version == version_id and train == number and old_calls == saved.before
+  }
+
+  // Each station is judged by its own calls in this version.
+  claim before stored_reports.follow_edit(_, _, station, _, _, calls) {
+    any station_calls.load(_, version, code) returned loaded {
+      version == version_id and code == station.code and loaded == calls
+    }
   }
 
   codes = Set.of((saved.before + saved.after).map(weekly => weekly.call.station)).keys()
   var discarded = List<StationCode>()
   for station in stations.lock(edit tx, codes) {
-    if reports.follow_edit(edit tx, version_id, station, number, saved.before) {
+    calls = station_calls.load(edit tx, version_id, station.code)
+    station_calls.check_limit(calls)
+    if stored_reports.follow_edit(edit tx, version_id, station, number, saved.before, calls) {
       discarded.push(station.code)
     }
   }
