@@ -94,9 +94,16 @@ pub fn calls_in(version_id: Int) -> sql.Rows<Calls> {
   Calls.rows().where("version_id = {version_id}").read_only()
 }
 
-// The `+ 0` matches the index of stations' calls, and keeps Postgres from using the primary key.
+// Always pick out a station's calls by this. Postgres takes a version that's newer than its
+// statistics to have one call, so it might choose the primary key, and read the whole version. The
+// `+ 0` rules that out, and matches the index of stations' calls, which is on (station,
+// version_id + 0).
+pub fn is_at_station(version_id: Int, station: Str) -> sql.Fragment<Calls> {
+  "station = {station} and version_id + 0 = {version_id}"
+}
+
 pub fn calls_at(version_id: Int, station: Str) -> sql.Rows<Calls> {
-  Calls.rows().where("station = {station} and version_id + 0 = {version_id}").read_only()
+  Calls.rows().where("{is_at_station(version_id, station)}").read_only()
 }
 
 pub fn writable_trains() -> sql.Writable<Trains, sql.Everyone> { Trains.rows() }

@@ -4,6 +4,7 @@
 // Postgres itself records.
 import error
 import server/db { Tx }
+import ./access
 import ./timetable { StationCode }
 
 // Returns the era of a version's calls at a station, or fails with 503 if it's plain that a restore
@@ -14,8 +15,7 @@ import ./timetable { StationCode }
 // - Whether there are any calls, and the transactions that made their table's triggers. A dump
 //   loads the calls before those, so a report that's read too soon isn't kept for afterward.
 //
-// The statement is unchecked since a table's rows from access.stet have no xmin. Its `+ 0` is as in
-// access.calls_at.
+// The statement is unchecked since a table's rows from access.stet have no xmin.
 pub fn current(edit tx: Tx, version_id: Int, station: StationCode) -> Text {
   era = tx.one<Text>(db.unchecked("""
     select concat_ws(
@@ -23,7 +23,7 @@ pub fn current(edit tx: Tx, version_id: Int, station: StationCode) -> Text {
       pg_postmaster_start_time(),
       (select oid from pg_database where datname = current_database()),
       (select xmin from station where code = {station}),
-      (select count(*) > 0 from train_call where station = {station} and version_id + 0 = {version_id}),
+      (select count(*) > 0 from train_call where {access.is_at_station(version_id, station).untyped}),
       string_agg(xmin::text, ',' order by oid))
     from pg_trigger where tgrelid = 'train_call'::regclass having count(*) > 0
     """))
