@@ -70,6 +70,7 @@ pub Versions is row_ids.Table {
   fn column() -> row_ids.Column { Versions.whole().ids_in("id") }
 }
 
+pub fn versions() -> sql.Rows<Versions> { Versions.rows().read_only() }
 pub fn writable_versions() -> sql.Writable<Versions, sql.Everyone> { Versions.rows() }
 
 pub type Trains {}

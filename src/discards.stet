@@ -15,7 +15,7 @@ pub fn is_due(
   conflicts.must_discard(
     station.clearance_seconds,
     others: calls.filter(call => call.train != train),
-    before: timetable.calls_at(station.code, train, before),
+    before: timetable.as_station_calls(station.code, train, before),
     after: calls.filter(call => call.train == train),
   )
 }
@@ -82,7 +82,7 @@ pub proof fn a_kept_report_is_still_right(
     station.clearance_seconds,
     reports.max_conflicts + 1,
     new_calls.filter(call => call.train != train),
-    timetable.calls_at(station.code, train, before),
+    timetable.as_station_calls(station.code, train, before),
     new_calls.filter(call => call.train == train),
     old_calls,
     new_calls,

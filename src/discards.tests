@@ -12,7 +12,7 @@ fn call(station: StationCode, seconds: clock.Second) -> WeeklyCall {
 }
 
 fn at_york(train: TrainNumber, calls: [WeeklyCall]) -> List<StationCall> {
-  timetable.calls_at("YRK", train, calls)
+  timetable.as_station_calls("YRK", train, calls)
 }
 
 test "a train's old call counts only at its own station" {

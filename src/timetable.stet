@@ -174,8 +174,8 @@ pub fn StationCall.is_before(self, other: StationCall) -> Bool {
   @train < other.train or (@train == other.train and @position < other.position)
 }
 
-// Returns those of a train's calls that are at one station.
-pub fn calls_at(
+// Returns those of a train's calls that are at one station, as that station sees them.
+pub fn as_station_calls(
   station: StationCode,
   train: TrainNumber,
   calls: [WeeklyCall],

@@ -15,33 +15,33 @@ import ./week { Day }
 
 data TrainRow is Row {}
 
-// The calls' keys are their positions in the train.
-type Train { row: TrainRow? = none, calls: Map<Int, WeeklyCall> = Map() }
+// A train's rows in the database. The calls' keys are their positions in the train.
+type StoredTrain { row: TrainRow? = none, calls: Map<Int, WeeklyCall> = Map() }
 
-fn Train.tables(edit self, edit tables: db_group.Tables) {
+fn StoredTrain.tables(edit self, edit tables: db_group.Tables) {
   tables.row("train (version_id, number)", edit @row)
   tables.rows("train_call (version_id, train, position)", edit @calls)
 }
 
-fn Train.is_whole(self) -> Bool {
+fn StoredTrain.is_whole(self) -> Bool {
   (@row is none) == @calls.is_empty() and @calls.all((position, _) => 1 <= position <= @calls.size)
 }
 
 // The train has these calls and no others, at positions 1, 2 and so on.
-spec fn Train.has_calls(self, calls: [WeeklyCall]) -> Bool {
+spec fn StoredTrain.has_calls(self, calls: [WeeklyCall]) -> Bool {
   @calls.size == calls.size and every i in 0..calls.size { @calls.get(i + 1) == some(calls[i]) }
 }
 
-fn Train.with_calls(calls: [WeeklyCall]) -> Train {
+fn StoredTrain.with_calls(calls: [WeeklyCall]) -> StoredTrain {
   claim result.is_whole()
   claim result.has_calls(calls)
 
-  var train = Train { row: if calls.is_empty() { none } else { TrainRow {} } }
+  var train = StoredTrain { row: if calls.is_empty() { none } else { TrainRow {} } }
   for index, call in calls { train.calls[index + 1] = call }
   train
 }
 
-fn Train.calls_in_order(self) -> List<WeeklyCall> {
+fn StoredTrain.calls_in_order(self) -> List<WeeklyCall> {
   claim if @is_whole() { @has_calls(result) }
 
   entries = @calls.entry_list().sorted_by(entry => entry.key)
@@ -67,14 +67,14 @@ proof fn rising_positions_have_no_gap(positions: [Int]) {
 
 // The harm to rule out: saving a train and loading it loses, repeats or reorders a call.
 pub proof fn calls_come_back_as_given(calls: [WeeklyCall]) {
-  claim Train.with_calls(calls).calls_in_order() == calls
+  claim StoredTrain.with_calls(calls).calls_in_order() == calls
 }
 
 fn calls_of(train: Schedule?) -> List<WeeklyCall> { train?.weekly_calls() else [] }
 
 // Makes the train what `change` makes of it, and returns the calls that it had. Every call's days
 // are worked out afresh, since a time at one station can move the later calls a day on.
-fn Train.change_calls(
+fn StoredTrain.change_calls(
   edit self,
   change: pure fn(Schedule?) -> Schedule? fails error.Error,
 ) -> List<WeeklyCall> {
@@ -84,7 +84,7 @@ fn Train.change_calls(
   }
 
   before = @calls_in_order()
-  self = Train.with_calls(calls_of(change(Schedule.of(before))))
+  self = StoredTrain.with_calls(calls_of(change(Schedule.of(before))))
   before
 }
 
@@ -137,7 +137,7 @@ fn save(
 ) -> Saved {
   // It passes on all of the calls that the train had, and all of those that were stored.
   claim if succeeds {
-    any db_group.update<Train, List<WeeklyCall>>(_, _, _, _, _, _) returned (had, stored) {
+    any db_group.update<StoredTrain, List<WeeklyCall>>(_, _, _, _, _, _) returned (had, stored) {
       result.before == had and result.after == stored.calls_in_order()
     }
   }
@@ -146,9 +146,9 @@ fn save(
   (before, stored) = db_group.update(
     edit tx,
     key,
-    Train {},
-    Train.tables,
-    Train.is_whole,
+    StoredTrain {},
+    StoredTrain.tables,
+    StoredTrain.is_whole,
     train => train.change_calls(change),
   )
 

@@ -8,7 +8,7 @@ fn call_at(seconds: clock.Second) -> WeeklyCall {
 }
 
 test "calls are ordered by position, and not by their times or the order of loading" {
-  var train = Train { row: TrainRow {} }
+  var train = StoredTrain { row: TrainRow {} }
   for position in [10, 1, 11, 2, 9, 3, 8, 4, 7, 5, 6] {
     train.calls[position] = call_at(100 - position)
   }
@@ -19,8 +19,12 @@ test "calls are ordered by position, and not by their times or the order of load
 
 test "a train isn't whole if it has a gap, no calls, or calls but no row" {
   call = call_at(0)
-  expect Train {}.is_whole()
-  expect not Train { row: TrainRow {}, calls: Map.of_pairs([(1, call), (3, call)]) }.is_whole()
-  expect not Train { row: TrainRow {} }.is_whole()
-  expect not Train { calls: Map.of_pairs([(1, call)]) }.is_whole()
+  expect StoredTrain {}.is_whole()
+  expect not StoredTrain {
+    row: TrainRow {},
+    calls: Map.of_pairs([(1, call), (3, call)]),
+  }.is_whole()
+
+  expect not StoredTrain { row: TrainRow {} }.is_whole()
+  expect not StoredTrain { calls: Map.of_pairs([(1, call)]) }.is_whole()
 }

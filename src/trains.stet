@@ -45,17 +45,24 @@ type Calls = List<Call> where 1 <= it.size <= max_calls, "must have 1 to 200 cal
 type DayList = List<Day>
   where not it.is_empty() and Set.of(it).size == it.size, "must have 1 to 7 days, with no repeats"
 
-data Train is Json { calls: Calls, days: DayList = every_day }
+// A train as a request sends it, and as a reply shows it.
+data TrainBody is Json { calls: Calls, days: DayList = every_day }
 
-fn show_train(_: SignedIn<Text>, edit tx: Tx, id: Int, number: TrainNumber) -> Train {
+fn show_train(_: SignedIn<Text>, edit tx: Tx, id: Int, number: TrainNumber) -> TrainBody {
   calls = tx.all<WeeklyCall>(
     "select * from {access.calls_in(id)} where train = {number} order by position"
   )
   train = error.found(Schedule.of(calls))
-  Train { calls: train.calls, days: train.days.list() }
+  TrainBody { calls: train.calls, days: train.days.list() }
 }
 
-fn put_train(_: SignedIn<Text>, edit tx: Tx, id: Int, number: TrainNumber, new: Train) -> Edited {
+fn put_train(
+  _: SignedIn<Text>,
+  edit tx: Tx,
+  id: Int,
+  number: TrainNumber,
+  new: TrainBody,
+) -> Edited {
   train_edits.apply(edit tx, id, number, _ => Schedule {
     days: Days.of(new.days),
     calls: new.calls,

@@ -12,7 +12,7 @@ import server/verbs { Verbs }
 import ./access { Versions }
 
 pub fn add_routes(edit router: http.Router<Text>) {
-  // Copying a version of a million calls takes about 20 seconds.
+  // Copying a version of a million calls has taken 21 to 38 seconds, and the usual limit is 30.
   router.with(http.Options { time_limit: 5m }, slow => slow.change("POST /versions", add_version))
   router.read("GET /versions", list_versions)
   router.read("GET /versions/:id", show_version)
@@ -64,11 +64,11 @@ fn copy_trains(edit tx: Tx, source_id: Int, new_id: Int) {
 }
 
 fn list_versions(_: SignedIn<Text>, paging: owned.Wanted<100>) -> Page<Version> {
-  db.page<Version>(access.writable_versions(), "id", paging.page())
+  db.page<Version>(access.versions(), "id", paging.page())
 }
 
 fn show_version(_: SignedIn<Text>, id: Int) -> Version {
-  error.found(db.find<Version>(access.writable_versions(), id))
+  error.found(db.find<Version>(access.versions(), id))
 }
 
 fn publish(_: SignedIn<Text>, edit tx: Tx, id: Int) -> Version {
@@ -80,7 +80,7 @@ fn publish(_: SignedIn<Text>, edit tx: Tx, id: Int) -> Version {
 }
 
 pub fn check_exists(edit tx: Tx, id: Int) {
-  _ = error.found(tx.find<Version>(access.writable_versions(), id))
+  _ = error.found(tx.find<Version>(access.versions(), id))
 }
 
 fn lock(edit tx: Tx, id: Int) -> Version {
