@@ -75,11 +75,6 @@ pub fn distance(a: Stay, b: Stay) -> Second {
   min(until(a.departure, b.arrival), until(b.departure, a.arrival))
 }
 
-// Two stays are the same distance apart wherever on the clock they're moved to together.
-pub proof fn midnight_makes_no_difference(a: Stay, b: Stay, seconds: Int) {
-  claim distance(a.shifted(seconds), b.shifted(seconds)) == distance(a, b)
-}
-
 pub spec fn holds(stay: Stay, second: Int) -> Bool {
   (first, last) = (stay.arrival.seconds, stay.departure.seconds)
   if first <= last { first <= second <= last } else { second >= first or second <= last }

@@ -156,6 +156,9 @@ pub spec fn is_report(calls: [StationCall], window: Window, report: [Conflict]) 
 }
 
 // The harm to rule out: two trains are on one platform in the same second, and nobody is told.
+// This is about the search itself: whatever its limit, it finds them or uses the limit up. It holds
+// however `is_report` is worded. entries.sharing_a_platform_is_in_that_days_report never runs the
+// search, but starts from a list that meets `is_report`.
 pub proof fn sharing_a_platform_is_reported(
   calls: [StationCall],
   window: Window,

@@ -96,6 +96,8 @@ pub proof fn a_conflict_has_days(window: Window, a: StationCall, b: StationCall)
 }
 
 // The harm to rule out: a day looks clear, though two calls hold one platform in a second of it.
+// This follows their conflict from the week's report into that day's. That the search finds it at
+// all is conflicts.sharing_a_platform_is_reported.
 pub proof fn sharing_a_platform_is_in_that_days_report(
   calls: [StationCall],
   window: Window,

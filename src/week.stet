@@ -246,7 +246,9 @@ pub spec fn is_moved_by(seconds: Int, was: Runs, now: Runs) -> Bool {
     }
 }
 
-// Two calls are the same distance apart wherever in the week they're moved to together.
+// Two calls are the same distance apart wherever in the week they're moved to together, so midnight
+// makes no difference. That goes for clock.distance too, which is this distance for daily calls, as
+// daily_calls_go_by_the_time_of_day proves.
 pub proof fn moving_keeps_the_distance(a: Runs, b: Runs, new_a: Runs, new_b: Runs, seconds: Int) {
   require is_moved_by(seconds, a, new_a), is_moved_by(seconds, b, new_b)
   claim distance(new_a, new_b) == distance(a, b)
