@@ -120,8 +120,8 @@ The proofs cover what the service works out from the trains and windows that it 
 - That trains which an older build stored run daily, published ones too.
 - That reports follow edits which race with each other or with a change of window, on one server or two. That an edit doesn't land after its version is published, that a copy has all or none of an edit, and that an edit is all or nothing through crashes and lost replies.
 - That writes which wait for a lock don't use up the database's connections, so other planners carry on, and that a later edit doesn't overtake them.
-- That a version's saves on one server land in the order that they arrived, over generated waits for the version and for signing in, with some saves timing out. slow/order_of_saves.sh tries it on real cores, and is run by hand.
-- That edits and reports read as little in a new copy as in its source, whatever Postgres's statistics say. slow/full_versions.sh times them at full size, and is run by hand.
-- That large edits which are made at once are all saved. slow/full_versions.sh does that at full size too.
+- That a version's saves on one server land in the order that they arrived, over generated waits for the version and for signing in, with some saves timing out. slow/order_of_saves.py tries it on real cores, and is run by hand.
+- That edits and reports read as little in a new copy as in its source, whatever Postgres's statistics say. slow/full_versions.py times them at full size, and is run by hand.
+- That large edits which are made at once are all saved. slow/full_versions.py does that at full size too.
 - Signing in, including that only the present `ADMIN_TOKEN` signs in as account 1, and that a token which an older build gave it has ended.
-- Which routes are for staff alone, and the other limits above. Copying a million calls is tested by slow/largest_copy.sh, which is run by hand.
+- Which routes are for staff alone, and the other limits above. Copying a million calls is tested by slow/largest_copy.py, which is run by hand.

@@ -1,4 +1,4 @@
-"""Times edits in versions of a million calls. slow/full_versions.sh runs it."""
+"""Times edits in versions of a million calls. It takes some minutes, and 2 GB of disk."""
 import time
 from concurrent.futures import ThreadPoolExecutor
 

@@ -1,4 +1,7 @@
-"""Sends saves to a server's four cores while sign-ins are held up. slow/order_of_saves.sh runs it."""
+"""Sends saves to a server's four cores while sign-ins are held up.
+
+It takes over a minute, and needs a machine that isn't overloaded.
+"""
 import http.client
 import json
 import os

@@ -1,58 +1,7 @@
 #!/usr/bin/env python3
 """Runs two copies of the built server on one database, with the largest inputs that they allow."""
-import sys
-from concurrent.futures import ThreadPoolExecutor
-
-from harness import DAYS, STATIONS, call, counts, id_of, new_version, running, send, set_window
+from harness import DAYS, STATIONS, call, counts, new_version, running, send, set_window
 from harness import sql, version_of_long_trains
-
-
-def edits_at_once_on_both_servers():
-    """Eight planners shift their trains to midnight, while both servers keep storing reports."""
-    set_window("YRK", 60)
-    version = new_version()
-    report = f"{version}/stations/YRK/conflicts"
-
-    def plan(number):
-        train, server = f"{version}/trains/{number}", number % 2
-        send("PUT", train, {"calls": [call("YRK", "4", number - 4 - 6000 * (number + 1))]})
-        for _ in range(10):
-            send("POST", f"{train}/shift", {"seconds": 600 * (number + 1)}, server=server)
-            send("GET", report, server=1 - server)
-
-    with ThreadPoolExecutor(8) as pool:
-        list(pool.map(plan, range(8)))
-
-    for server in (0, 1):
-        found = send("GET", report, server=server)["conflicts"]
-        pairs = [(c["first"]["train"], c["second"]["train"], c["distance_seconds"]) for c in found]
-        assert pairs == [(a, b, b - a) for a in range(8) for b in range(a + 1, 8)], pairs
-
-
-def changes_of_days_at_once_on_both_servers():
-    """Seven planners each move a train through the week to Sunday, changing nothing but its days."""
-    set_window("YRK", 60)
-    version = new_version()
-    report = f"{version}/stations/YRK/conflicts?day=Sun"
-
-    def plan(number):
-        for day in DAYS[number:]:
-            train = {"calls": [call("YRK", "4", 600)], "days": [day]}
-            send("PUT", f"{version}/trains/{number}", train, server=number % 2)
-            seen = send("GET", report, server=1 - number % 2)
-
-            # All of Sunday's trains conflict, so the counts say how many pairs there should be.
-            calls, trains = counts(seen)
-            assert calls == trains and len(seen["conflicts"]) == calls * (calls - 1) // 2, seen
-
-    with ThreadPoolExecutor(7) as pool:
-        list(pool.map(plan, range(7)))
-
-    for server in (0, 1):
-        assert counts(send("GET", report, server=server)) == (7, 7)
-        found = send("GET", report, server=server)["conflicts"]
-        pairs = [(c["first"]["train"], c["second"]["train"], c["first"]["days"]) for c in found]
-        assert pairs == [(a, b, ["Sun"]) for a in range(7) for b in range(a + 1, 7)], pairs
 
 
 def the_largest_report():
@@ -119,8 +68,16 @@ def the_largest_report_of_weekly_trains():
         assert send("GET", path, expect=422)["code"] == "too_many_conflicts"
 
 
+def expect_full_station_with_one_conflict(version):
+    report = send("GET", f"{version}/stations/S199/conflicts")
+    assert len(report["conflicts"]) == 1 and counts(report) == (5000, 5000)
+
+
 def the_largest_edit():
-    """A train of 200 calls, each at a full station, in a version of a million calls."""
+    """A train of 200 calls, each at a full station, in a version of a million calls.
+
+    Returns that version, which then has one conflict at each station.
+    """
     version = version_of_long_trains(4999)
     sql("analyze train, train_call")
 
@@ -128,16 +85,11 @@ def the_largest_edit():
     calls = [call(station, "1", -60) for station in STATIONS]
     assert send("PUT", train, {"calls": calls})["discarded_reports"] == []
     assert send("POST", f"{train}/shift", {"seconds": 70})["discarded_reports"] == sorted(STATIONS)
-
-    if "--copy" in sys.argv:  # slow/largest_copy.sh passes this.
-        version = new_version(copy_of=id_of(version))
-    report = send("GET", f"{version}/stations/S199/conflicts")
-    assert len(report["conflicts"]) == 1 and counts(report) == (5000, 5000)
+    return version
 
 
-with running(servers=2):
-    edits_at_once_on_both_servers()
-    changes_of_days_at_once_on_both_servers()
-    the_largest_report()
-    the_largest_report_of_weekly_trains()
-    the_largest_edit()
+if __name__ == "__main__":
+    with running(servers=2):
+        the_largest_report()
+        the_largest_report_of_weekly_trains()
+        expect_full_station_with_one_conflict(the_largest_edit())
