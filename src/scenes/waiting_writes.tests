@@ -71,6 +71,32 @@ test "however many writes wait for a lock, they all finish and other planners ca
   })
 }
 
+// README.md gives this limit. The write at the front of each queue holds one of the 14 connections.
+test "reports only wait once a change of window and the edits behind it hold every connection" {
+  versions = each(8, 12, 13, 14)
+  with_draft(ann => {
+    drafts = List.filled_by(versions, _ => add_version(ann, "Another"))
+    _ = tasks.all(
+      () => hold("select 1 from station for share", 10s),
+      () => {
+        wait(1s)
+        expect put_station(ann, "YRK", 60).status() == 204
+      },
+      () => {
+        wait(2s)
+        statuses = tasks.map(drafts, draft => put_train(ann, 1, southbound, draft).status())
+        expect statuses.all(status => status == 200)
+      },
+      () => {
+        wait(3s)
+        asked = Clock.now()
+        expect report(ann, "PBO").status() == 200
+        expect (Clock.now() - asked < 1s) == (1 + versions < 14)
+      },
+    )
+  })
+}
+
 test "a write that waits for 30 s is refused and isn't saved, unless it's a copy that has begun" {
   with_draft(ann => {
     (_, edits, copies) = tasks.all(
