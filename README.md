@@ -1,28 +1,42 @@
 # Timetable Conflict Register
 
-An HTTP service on Postgres that stores timetable versions, and reports each pair of calls that use one of a station's platforms too close together at some time in the week, even across midnight. A station's conflicts are stored until a nearby call or a clearance window changes.
+This is an HTTP service for railway timetable planners. They store each draft or published timetable in it as a *version*, which holds trains and their *calls* at stations. Each station has a *clearance window*, the least time that's allowed between one train leaving a platform and the next arriving on it.
 
-## Running it
+The service gives each station a report of every pair of calls that use one platform too close together, at any time in the week and even across midnight. Planners read it as JSON, or download it as a spreadsheet for the working group. A report is stored until a nearby call or a window changes, so it always follows their edits.
 
-Build it with `stet build`, which writes tmp/main. It needs Postgres 14 or later, and creates its own tables. Any number of copies can share a database. A build from before trains had days won't start once this one has. Stop any that are still serving before you give a train days, since they'd ignore or lose them. Any older build that's still serving also loses its index of stations' calls, and slows down, so replace them all together.
+## Getting a report
 
+You need Stet, curl and Postgres 14 or later. From this folder, build the service and start it with a development database, which keeps its data between runs. The example takes that to be empty, so that its version is number 1.
+
+    stet build
     export ADMIN_TOKEN=$(openssl rand -hex 16)
     kit/bin/with-database tmp/main &
+    until curl -sf -o /dev/null 127.0.0.1:8080/healthz; do sleep 1; done
 
-That starts a development database too. To use your own, set `DATABASE_URL` and run tmp/main by itself. It listens on `HOST` and `PORT`, or else on 127.0.0.1:8080. Once it's ready:
+Give York a window of four minutes, add a version with two trains, and shift the second by 20 minutes.
 
-    api() { curl -s -H "Authorization: Bearer $ADMIN_TOKEN" -X "$1" "127.0.0.1:8080$2" ${3:+--json "$3"}; }
+    api() { curl -s -H "Authorization: Bearer $ADMIN_TOKEN" -X "$1" "127.0.0.1:8080$2" ${3:+--json "$3"}; echo; }
 
     api PUT /stations/YRK '{"clearance_seconds": 240}'
     api POST /versions '{"name": "May 2027"}'
     api PUT /versions/1/trains/101 '{"calls": [{"station": "YRK", "platform": "4", "arrival": "23:55:00", "departure": "23:58:00"}]}'
     api PUT /versions/1/trains/205 '{"calls": [{"station": "YRK", "platform": "4", "arrival": "23:41:00", "departure": "23:43:00"}]}'
     api POST /versions/1/trains/205/shift '{"seconds": 1200}'
+
+Then download York's report.
+
     api GET /versions/1/stations/YRK/conflicts.csv
 
-Train 205 now arrives at 00:01, so the sheet has one conflict, of 180 seconds.
+Train 205 now arrives at 00:01, three minutes after train 101 has left, so the sheet has one conflict.
 
-Back up and restore the database with Postgres's own tools. Servers can keep running through a restore, and their reports are right as soon as it has finished. If an older build made the backup, restart one of them afterward so that it's migrated, since large versions are slow until then.
+```csv
+station,platform,first_train,first_position,first_arrival,first_departure,second_train,second_position,second_arrival,second_departure,distance_seconds,clearance_seconds,first_days,second_days
+YRK,4,101,1,23:55:00,23:58:00,205,1,00:01:00,00:03:00,180,240,Mon Tue Wed Thu Fri Sat Sun,Mon Tue Wed Thu Fri Sat Sun
+```
+
+A call's `position` is its place in its train, from 1. The distance is the shortest time between one call holding the platform and the other holding it, and is 0 if they overlap.
+
+To use a database of your own, set `DATABASE_URL` and run tmp/main by itself. It creates its own tables, and any number of servers can share them. It listens on `HOST` and `PORT`, or else on 127.0.0.1:8080. It won't start without an `ADMIN_TOKEN` of at least 16 bytes.
 
 ## Days of running
 
@@ -51,7 +65,7 @@ They're counted afresh for each request, so they follow every edit, whatever its
 
 ## Routes
 
-Each needs a bearer token, apart from `GET /healthz`. All planners share all stations and versions.
+Each route needs a bearer token, apart from `GET /healthz`. All planners share all stations and versions.
 
 | Route | What it does |
 |-|-|
@@ -68,60 +82,58 @@ Each needs a bearer token, apart from `GET /healthz`. All planners share all sta
 | `GET /versions/:id/stations/:code/conflicts` | The station's report, for the week or one `?day=`, with its `call_count` and `train_count`. Each conflict has its `first` and `second` calls and their `distance_seconds` |
 | `GET /versions/:id/stations/:code/conflicts.csv` | The same conflicts, as a spreadsheet |
 
-An edit replies with the train's `calls` and `days`, which are empty once it's removed, and the stations in `discarded_reports`. Send an `Idempotency-Key` header to retry a write safely. A list has `items`, and a `next` to pass as `?after=` if there are more.
+An edit replies with the train's `calls` and `days`, which are empty once it's removed, and the stations in `discarded_reports`. Send an `Idempotency-Key` header to retry a write safely. A list has `items`, and a `next` to pass as `?after=` if there are more. Add `?limit=` for shorter pages.
+
+## Limits
 
 - Times run from `00:00:00` to `23:59:59`, and a window from 1 to 86,400 seconds.
 - A train's number is a whole number of up to nine digits, and it has 1 to 200 calls, at stations that have been added.
 - Station codes and platforms are 1 to 16 capital letters or digits. A platform has no leading zero, so `0` is one and `01` isn't.
 - A version may have 5,000 calls at one station, and each counts once whatever its days. A report of over 50,000 conflicts in the whole week gets 422, even with `?day=`, and is never cut short.
 
+Writes that wait for one version, or for a copy, don't hold up reports or other versions. But a `PUT /stations` can. It waits for the edits that are under way in any version, and later edits wait for it. A server has 14 database connections for this work, and each version that has an edit waiting or under way takes one, as does the `PUT /stations`. **So once about a dozen versions have edits waiting behind it, every report on that server waits too.** With 14 versions an unrelated report has taken 18 seconds, and with 8 it came at once.
+
+## Upgrades and restores
+
+When you upgrade, replace all of the servers together. An older build that's still serving loses its index of stations' calls, and slows down. A build from before trains had days won't start once this one has. Stop any that are still serving before you give a train days, since they'd ignore or lose them.
+
+Back up and restore the database with Postgres's own tools. Servers can keep running through a restore, and their reports are right as soon as it has finished. Until then a request may fail, or see only the rows that have been loaded. If an older build made the backup, restart one server afterward so that it's migrated, since large versions are slow until then.
+
 ## What's proved
 
-The proofs cover what the service works out from the trains and windows that it has loaded. They don't see inside SQL or the libraries. So it's only tested that the right rows are loaded and saved, that locks are really taken and hold, and that a discarded report is really gone. So is the way from a request to these rules, and from their answers to the reply.
+The proofs cover what the service works out from the trains and windows that it has loaded. They don't see inside SQL or the libraries.
 
-**Reports**
-- The distance between two calls is the shortest time, round the week, between one holding its platform and the other holding its own. If both are daily, only the time of day matters.
-- Moving two calls by the same amount changes neither their distance nor whether they conflict, so midnight makes no difference.
-- A report has every pair of calls on one platform that's closer than the window, and no other. So two trains that are on one platform at once are always in it.
-- Each pair is there once, with its distance, in order of both train numbers and then of the calls' places in their trains. So all the conflicts between two trains are together.
-- A report is refused for its size only if it would have over 50,000 conflicts.
-- Each call in a conflict shows the days of just the runs that conflict, from Monday to Sunday, and has at least one.
-- Picking out a day keeps exactly the conflicts that show that day, or whose runs are on the platform together in a second of it, unchanged and in order. So if two calls hold one platform in the same second, that day's report has their conflict.
-- `call_count` and `train_count` are exact, for the week or a day, and are 0 only if there's no call to count. If every call is daily, each day's counts are the week's.
+**A report has the right conflicts.** It has every pair of calls on one platform that's closer than the window, and no other. Each pair is there once, in order of train numbers, with its true distance round the week and the days of just the runs that conflict. Moving two calls by the same amount changes neither their distance nor whether they conflict, so midnight makes no difference. A report is refused for its size only if it would have over 50,000 conflicts.
 
-**Edits**
-- Numbering a train's calls to store them, and putting them back in order, loses, repeats and reorders none. That an edit passes all of its new calls to that step is only tested.
-- A train's first call is on the train's own days. Each later call arrives at the first such time of day after the train left the one before.
-- A shift moves every arrival and departure round the week by just that many seconds. It changes nothing else, and the opposite shift undoes it.
+**A day's report and the counts are exact.** Picking out a day keeps just the conflicts that belong to it, unchanged and in order. So two calls that hold one platform in the same second are in that day's report. The counts are those of the calls that were loaded, for the week or for a day.
 
-**Stored reports**
-- An edit is checked at every station where the train called before, or calls now. It discards that station's report exactly when an old or a new call is within the window of another, by the time of day.
-- A report that an edit keeps has the conflicts that would be computed afresh, whatever the edit did to the days. That assumes that no other train changed meanwhile, and that the train's stored calls were numbered with no gaps.
-- A change of window discards every stored report, but that's only tested. What's proved is just that the step which discards them runs whenever the step which saves the window reports a change.
+**A train keeps its calls and days.** Numbering its calls to store them, and putting them back in order, loses, repeats and reorders none. Each call falls on the day that its train's days and times give. A shift moves every time round the week by just that many seconds, and the opposite shift undoes it.
 
-**Every route, including any that's added later**
-- A train is only saved after its version has been locked and found to be a draft. The edit is only checked against windows that it has locked.
-- A version is only copied after it has been locked, and `POST /versions` only copies it into a new version.
-- The service's own code only writes to the database in the six functions that src/main.stet lists.
-- Each route but the health check asks for a caller who is signed in.
+**An edit discards the right reports.** It's checked at every station where the train called before or calls now. It discards a report exactly when an old or a new call is within the window of another, by the time of day. A report that it keeps has the conflicts that would be computed afresh, provided that no other train changed meanwhile and the train's stored calls were numbered with no gaps.
 
-## What's checked at run time
+**Every route takes the same precautions,** including any that's added later. Each but the health check asks for a caller who is signed in. A version is locked before it's copied, and is locked and found to be a draft before one of its trains is saved. A station is locked before an edit is judged by its window. That those locks hold is only tested. Only the six functions that src/main.stet lists write to the database.
 
-- Postgres refuses any insert, update, delete or truncate of a published version's trains or calls, with their days, and refuses to delete it, renumber it or make it a draft again. That goes for any program that leaves the triggers in place.
-- Postgres refuses to store a token for account 1, whichever route or build asks.
-- A train that's saved has its calls at positions 1, 2 and so on, and reads back as it was written.
-- A station's calls were loaded in order, whenever a report is computed.
+## What's checked as it runs
+
+Postgres refuses any change to a published version's trains, and refuses to delete that version, renumber it or make it a draft again. That goes for any program that leaves the triggers in place. It also refuses to store a token for account 1.
+
+The service checks that a train which it saves has its calls at positions 1, 2 and so on, and reads back as it was written. Before it computes a report, it checks that the calls were loaded in order.
 
 ## What's only tested
 
-- The SQL, the cache, how days are spelled and stored, copying a version, which train an edit saves and with which calls, which day a report is picked out for, what else each route passes to the proved functions, and the replies. The server is compared with a plain model over generated edits, copies, publishings and windows, with any days, times to the second and stays of up to a day. That compares every version's trains, its reports for the week and for a day as JSON and CSV, their counts, and each edit's `discarded_reports`.
-- That reports follow a restore, on running servers, even if they were read while it was under way. The model's actions include restores, and test/restores.py uses pg_dump. No test restores Postgres's own files, or a template database.
-- That the calls which are counted are of that version and station alone, and of the same moment as the report's conflicts.
-- That trains which an older build stored run daily, published ones too.
-- That reports follow edits which race with each other or with a change of window, on one server or two. That an edit doesn't land after its version is published, that a copy has all or none of an edit, and that an edit is all or nothing through crashes and lost replies.
-- That writes which wait for a lock don't use up the database's connections, so other planners carry on, and that a later edit doesn't overtake them.
-- That a version's saves on one server land in the order that they arrived, over generated waits for the version and for signing in, with some saves timing out. slow/order_of_saves.py tries it on real cores, and is run by hand.
-- That edits and reports read as little in a new copy as in its source, whatever Postgres's statistics say. slow/full_versions.py times them at full size, and is run by hand.
-- That large edits which are made at once are all saved. slow/full_versions.py does that at full size too.
-- Signing in, including that only the present `ADMIN_TOKEN` signs in as account 1, and that a token which an older build gave it has ended.
-- Which routes are for staff alone, and the other limits above. Copying a million calls is tested by slow/largest_copy.py, which is run by hand.
+**The way from a request to its reply is tested.** That includes the SQL, which rows are loaded and saved, what each route passes to the proved functions, copying, and the spreadsheet. The server is compared with a plain model over generated edits, copies, publishings, windows and restores. Signing in, staff's routes and the limits have tests of their own.
+
+**It's tested that a discarded report is really gone,** and that a change of window or a restore discards them all. Restores are tested with pg_dump, but not from Postgres's own files or a template database. Upgrades are tested on rows as older builds stored them.
+
+**It's tested that the locks hold.** Edits race with each other, with copies, with publishing and with changes of window. Reports follow edits on a second server, and their counts are of the same moment as their conflicts. An edit is all or nothing through crashes and lost replies.
+
+**The order of saves and the waiting are tested.** A version's saves on one server land in the order that they arrived, even when some time out. Other planners carry on while writes wait, up to the limit above.
+
+**Size and speed are tested.** Scripts run the largest report and the largest edit, and several large edits at once. They also check that a new copy is as cheap to work in as its source.
+
+## Running the checks
+
+    stet prove --thorough
+    stet test --thorough --scripts
+
+The server's tests are in src/scenes/, with a file for each subject, and the scripts that run the built program are in test/. Those in slow/ take some minutes, so they're run by hand, with `slow/run.sh` after `stet build`. They copy and edit versions of a million calls, and try the order of saves on real cores. NOTES.md lists the rules that must always hold.
