@@ -142,17 +142,11 @@ fn call_text(train: Str, position: Str, days: Str) -> Text {
   if days == all_week { "{train}/{position}" } else { "{train}/{position} [{days}]" }
 }
 
-// Returns a report's conflicts, and checks that its spreadsheet has the same. Each is written as in
-// "1/2 [Sat] with 5/1 [Sat Sun] (60)", which gives each call's train, position and days, and then
-// their distance. Days are left out where they're all seven.
-pub fn conflicts_at(
-  client: TestClient,
-  code: Str,
-  version: Int = 1,
-  query: Str = "",
-) -> List<Text> {
-  reply = report(client, code, version, query)
-  in_json = List.filled_by(reply.int_at("conflicts.size"), i => {
+// Returns a JSON report's conflicts. Each is written as in "1/2 [Sat] with 5/1 [Sat Sun] (60)",
+// which gives each call's train, position and days, and then their distance. Days are left out
+// where they're all seven.
+pub fn conflicts_in(reply: Reply) -> List<Text> {
+  List.filled_by(reply.int_at("conflicts.size"), i => {
     calls = ["conflicts.{i}.first", "conflicts.{i}.second"].map(call => {
       days = json.decode<List<Text>>(reply.json_at("{call}.days")).join(" ")
       call_text("{reply.int_at("{call}.train")}", "{reply.int_at("{call}.position")}", days)
@@ -160,7 +154,16 @@ pub fn conflicts_at(
 
     "{calls.join(" with ")} ({reply.int_at("conflicts.{i}.distance_seconds")})"
   })
+}
 
+// Asks for a report and returns its conflicts, after checking that its spreadsheet has the same.
+pub fn conflicts_at(
+  client: TestClient,
+  code: Str,
+  version: Int = 1,
+  query: Str = "",
+) -> List<Text> {
+  in_json = conflicts_in(report(client, code, version, query))
   rows = csv.rows(download(client, code, version, query).body, ',')
   expect in_json == rows[1..].map(row => {
     "{call_text(row[2], row[3], row[12])} with {call_text(row[6], row[7], row[13])} ({row[10]})"

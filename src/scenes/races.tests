@@ -3,8 +3,8 @@ import tasks
 import server/scenarios { wait }
 import ../main
 import ./api {
-  conflicts_at, counted, discarded, northbound, publish, put_station, put_train, report, southbound,
-  train_json, with_draft,
+  conflicts_at, conflicts_in, counted, discarded, northbound, publish, put_station, put_train,
+  report, southbound, train_json, with_draft,
 }
 import ./by_hand { add_train_on_another_server }
 
@@ -59,11 +59,12 @@ test "an edit that's under way doesn't land after the version is published" {
   })
 }
 
+// This leaves out the spreadsheet, since the less that a run does, the more faults are tried.
 test "whatever fails during an edit, the train is whole and its reports follow it" {
   set_time_limit(10m)
   with_draft(ann => {
     for number in [1, 2] { _ = put_train(ann, number, southbound) }
-    expect conflicts_at(ann, "YRK") == ["1/1 with 2/1 (0)"]
+    expect conflicts_in(report(ann, "YRK")) == ["1/1 with 2/1 (0)"]
     replies = simulate(() => tasks.map_index(2, i => {
       if i == 0 { put_train(ann, 2, northbound) } else { report(ann, "YRK") }
     }))
@@ -72,7 +73,7 @@ test "whatever fails during an edit, the train is whole and its reports follow i
     train = ann.get("/versions/1/trains/2").body
     is_edited = train == train_json(northbound)
     expect is_edited or (train == train_json(southbound) and replies[0].end is not :status(200))
-    expect conflicts_at(ann, "YRK") == if is_edited { [] } else { ["1/1 with 2/1 (0)"] }
+    expect conflicts_in(report(ann, "YRK")) == if is_edited { [] } else { ["1/1 with 2/1 (0)"] }
   })
 }
 
